@@ -1,0 +1,19 @@
+# Notes
+
+## Open questions about the spec
+- **What are "counts"?** They're taken to be hits out of trials, such as returns out of sales, so a
+  rate is from 0 to 1. Events per unit of exposure, such as accidents per mile, aren't a kind of
+  their own.
+- **What is the root pulled toward?** Nothing. Its estimate is what was observed in the whole tree,
+  so a tree with no data has no estimates.
+- **May a node with children have data of its own?** The spec puts data at the leaves, so it's
+  refused. A subtotal row that slipped in among the details would otherwise be counted twice.
+
+## Rules that must always hold
+1. An estimate lies between the node's own observed value and its parent's estimate.
+2. A node with no data gets exactly its parent's estimate.
+3. Pooled counts add up exactly. Nothing is lost or counted twice on the way up.
+4. The shares behind an estimate sum to one, none is negative, and they do make up that estimate.
+5. Less data never means a weaker pull, so a shop with two sales and one return isn't ranked the
+   worst in the country.
+6. Data that's refused leaves the tree as it was.
