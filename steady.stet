@@ -2,3 +2,17 @@
 // with its ancestors', so that tiny groups stop topping the rankings.
 
 pub module
+
+import ./src/counts
+import ./src/evidence
+import ./src/tree
+
+pub type Count = evidence.Count
+
+pub trait Evidence = evidence.Evidence
+
+pub type Counts = counts.Counts
+pub type InvalidCounts = counts.InvalidCounts
+
+pub type Tree<E: Evidence> = tree.Tree<E>
+pub type AddError = tree.AddError

@@ -1,0 +1,24 @@
+// What the package needs to know about a kind of data, to estimate from it.
+
+pub type Count = Int where it >= 0
+
+// The limit keeps a sum of squares finite, however many values it has.
+pub type Value = F64 where -1e100 <= it <= 1e100
+
+// A summary of some observations.
+pub trait Evidence: Plain + Copy {
+  empty() -> Self
+    claim result.count() == 0
+
+  // The number of observations.
+  count(self) -> Count
+
+  // Their rate or average, or none if there aren't any.
+  observed(self) -> Value?
+    claim (result is none) == (@count() == 0)
+
+  // The summary of both sets of observations.
+  merged(self, other: Self) -> Self
+    require @count() + other.count() <= Int.max_value()
+    claim result.count() == @count() + other.count()
+}

@@ -1,0 +1,59 @@
+// A hierarchy with evidence at its leaves.
+
+import ./evidence { Count, Evidence }
+import ./hierarchy { Hierarchy }
+
+pub type Tree<E: Evidence> {
+  hierarchy: Hierarchy,
+  // What was added at each node, by its id.
+  added: List<E>,
+  // The number of observations in the whole tree.
+  count: Count,
+}
+
+// Only leaves have data, since a subtotal among the details would be counted twice.
+pub type AddError = not_a_leaf(List<Text>) | under_a_leaf(List<Text>) | too_many_observations
+
+AddError is Shown {
+  fn text(self) -> LogLine {
+    match self {
+      :not_a_leaf(path) => "{path.join("/")} has children, so it can't have data of its own"
+      :under_a_leaf(path) => "{path.join("/")} has data of its own, so it can't have children"
+      :too_many_observations => "the tree would have more observations than an Int can count"
+    }
+  }
+}
+
+pub fn Tree.new() -> Tree<E> {
+  Tree { hierarchy: Hierarchy.new(), added: [E.empty()], count: 0 }
+}
+
+// Adds evidence to what the leaf at `path` already has, and adds any nodes that are missing.
+pub fn Tree.add(edit self, path: [Str], evidence: E) fails AddError {
+  nearest = @hierarchy.nearest(path)
+  node = @hierarchy.nodes[nearest]
+  if node.level < path.size {
+    if @added[nearest].count() > 0 { fail :under_a_leaf(@hierarchy.path(nearest)) }
+  } else if evidence.count() > 0 and not node.children.is_empty() {
+    fail :not_a_leaf(@hierarchy.path(nearest))
+  }
+
+  @count = @count.checked_add(evidence.count()) else fail :too_many_observations
+  id = @hierarchy.insert(path)
+  @added.grow_to(@hierarchy.nodes.size, E.empty())
+  @added[id] = @added[id].merged(evidence)
+}
+
+// Makes sure that there's a node at `path`, so that it gets an estimate even if it has no data.
+pub fn Tree.add_node(edit self, path: [Str]) fails AddError { @add(path, E.empty()) }
+
+// Returns all the evidence at or under each node, by its id.
+fn Tree.pooled(self) -> List<E> {
+  var pooled = copy @added
+  for id in reverse 1..pooled.size {
+    parent = @hierarchy.nodes[id].parent
+    pooled[parent] = pooled[parent].merged(pooled[id])
+  }
+
+  pooled
+}
