@@ -3,16 +3,25 @@
 
 pub module
 
+import ./src/blending
 import ./src/counts
+import ./src/estimates
 import ./src/evidence
 import ./src/tree
 
-pub type Count = evidence.Count
-
+// The kinds of data.
 pub trait Evidence = evidence.Evidence
-
+pub type Count = evidence.Count
 pub type Counts = counts.Counts
 pub type InvalidCounts = counts.InvalidCounts
 
+// What goes in.
 pub type Tree<E: Evidence> = tree.Tree<E>
 pub type AddError = tree.AddError
+pub type Pull = tree.Pull
+pub type Strength = blending.Strength
+pub type EstimateError = tree.EstimateError
+
+// What comes out.
+pub type Estimates<E: Evidence> = estimates.Estimates<E>
+pub type Estimate<E: Evidence> = estimates.Estimate<E>

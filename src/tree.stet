@@ -1,5 +1,7 @@
 // A hierarchy with evidence at its leaves.
 
+import ./blending { Strength }
+import ./estimates { Estimates }
 import ./evidence { Count, Evidence }
 import ./hierarchy { Hierarchy }
 
@@ -46,6 +48,38 @@ pub fn Tree.add(edit self, path: [Str], evidence: E) fails AddError {
 
 // Makes sure that there's a node at `path`, so that it gets an estimate even if it has no data.
 pub fn Tree.add_node(edit self, path: [Str]) fails AddError { @add(path, E.empty()) }
+
+// The number of levels below the root.
+pub fn Tree.depth(self) -> Int { @hierarchy.depth }
+
+// How hard the nodes at one level are pulled toward their parents.
+pub type Pull = fixed(Strength)
+
+pub type EstimateError = no_data | wrong_number_of_pulls(Int, Int)
+
+EstimateError is Shown {
+  fn text(self) -> LogLine {
+    match self {
+      :no_data => "the tree has no data to estimate from"
+      :wrong_number_of_pulls(given, depth) =>
+        "the tree needs a pull for each level below its root, which is {depth} and not {given}"
+    }
+  }
+}
+
+// Estimates every node. `pulls` has an item for each level, starting with the root's children.
+pub fn Tree.estimate(self, pulls: [Pull]) -> Estimates<E> fails EstimateError {
+  if @count == 0 { fail :no_data }
+
+  // A list of another size was probably meant for other levels than it would be used for.
+  if pulls.size != @depth() { fail :wrong_number_of_pulls(pulls.size, @depth()) }
+
+  strengths = pulls.map(pull => match pull {
+    :fixed(strength) => strength
+  })
+
+  Estimates.new(@hierarchy, @pooled(), strengths)
+}
 
 // Returns all the evidence at or under each node, by its id.
 fn Tree.pooled(self) -> List<E> {

@@ -1,0 +1,80 @@
+// The estimates for a whole tree, and a view of one node's.
+
+import ./blending { Strength, blend, own_weight }
+import ./evidence { Evidence, Value }
+import ./hierarchy { Hierarchy, Id, root }
+
+// The estimates for a tree as it was when they were made.
+pub type Estimates<E: Evidence> {
+  hierarchy: Hierarchy,
+  // These two are indexed by a node's id.
+  pooled: List<E>,
+  values: List<Value>,
+  // The strength that was used at each level, starting with the root's children.
+  pub readonly strengths: List<Strength>,
+}
+
+// Passes estimates down from the root, which has to have data.
+internal fn Estimates.new(
+  take hierarchy: Hierarchy,
+  take pooled: List<E>,
+  take strengths: List<Strength>,
+) -> Estimates<E> {
+  var values: List<Value> = [pooled[root].observed() else panic("the root has data")]
+  for id in 1..pooled.size {
+    node = hierarchy.nodes[id]
+    values.push(pulled_toward(values[node.parent], pooled[id], strengths[node.level - 1]))
+  }
+
+  Estimates { hierarchy, pooled, values, strengths }
+}
+
+fn pulled_toward<E: Evidence>(parent: Value, evidence: E, strength: Strength) -> Value {
+  observed = evidence.observed() else return parent
+  blend(parent, observed, own_weight(evidence.count(), strength))
+}
+
+pub fn Estimates.root(self) -> Estimate<E> { Estimate { estimates: self, id: root } }
+
+// Returns none if the tree has no node at `path`.
+pub fn Estimates.get(self, path: [Str]) -> Estimate<E>? {
+  from self
+
+  Estimate { estimates: self, id: try @hierarchy.find(path) }
+}
+
+// Returns every node's estimate, in the order that the nodes were added, so parents come first.
+pub fn Estimates.all(self) -> List<Estimate<E>> {
+  List.filled_by(@values.size, id => Estimate { estimates: self, id })
+}
+
+// One node's result. It borrows the Estimates that it came from.
+pub type Estimate<E: Evidence> { estimates: read Estimates<E>, id: Id }
+
+// The estimated rate or average.
+pub fn Estimate.value(self) -> F64 { @estimates.values[@id] }
+
+// The rate or average of the node's own data, or none if it has no data.
+pub fn Estimate.observed(self) -> F64? { @evidence().observed() }
+
+// All the data at or under the node.
+pub fn Estimate.evidence(self) -> E { @estimates.pooled[@id] }
+
+// The root's name is empty.
+pub fn Estimate.name(self) -> Str { @estimates.hierarchy.nodes[@id].name }
+
+pub fn Estimate.path(self) -> List<Text> { @estimates.hierarchy.path(@id) }
+
+// The root is at level 0, its children are at level 1, and so on.
+pub fn Estimate.level(self) -> Int { @estimates.hierarchy.nodes[@id].level }
+
+// Returns none for the root.
+pub fn Estimate.parent(self) -> Estimate<E>? {
+  if @id == root { return none }
+  Estimate { estimates: @estimates, id: @estimates.hierarchy.nodes[@id].parent }
+}
+
+// Returns the node's children, in the order that they were added.
+pub fn Estimate.children(self) -> List<Estimate<E>> {
+  @estimates.hierarchy.nodes[@id].children.map((_, id) => Estimate { estimates: @estimates, id })
+}
