@@ -25,3 +25,5 @@ pub type EstimateError = tree.EstimateError
 // What comes out.
 pub type Estimates<E: Evidence> = estimates.Estimates<E>
 pub type Estimate<E: Evidence> = estimates.Estimate<E>
+pub type Share<E: Evidence> = estimates.Share<E>
+pub type Fraction = blending.Fraction

@@ -21,3 +21,17 @@ pub fn blend(start: Value, end: Value, weight: Weight) -> Value {
   if weight == 1.0 { return end }
   (start + weight * (end - start)).clamp(min(start, end), max(start, end))
 }
+
+// A part of a whole. It's a decimal so that the parts add up to exactly 1, which floats wouldn't.
+pub type Fraction = Decimal(15)
+
+const units_in_one = 1_000_000_000_000_000
+
+// Returns `weight` of `whole`, to the nearest unit.
+pub fn part_of(whole: Fraction, weight: Weight) -> Fraction {
+  require whole >= 0
+  claim 0 <= result <= whole
+
+  units = (weight * F64(units_in_one)).round().to_int(0, units_in_one) else panic("it's a Weight")
+  Fraction.units(whole.units.mul_div(units, units_in_one, :half_even) else never)
+}

@@ -16,3 +16,9 @@ test "a blend goes part of the way, and reaches either end exactly" {
 test "less data never means a weaker pull" (a: u32, b: u32, strength: Strength) {
   expect own_weight(min(a, b), strength) <= own_weight(max(a, b), strength)
 }
+
+test "a part is rounded to the nearest unit" {
+  expect part_of(1, 2.0 / 3.0) == 0.666_666_666_666_667
+  expect part_of(0.5, 0.25) == 0.125
+  expect part_of(0.3, 0.0) == 0 and part_of(0.3, 1.0) == 0.3
+}

@@ -1,6 +1,6 @@
 // The estimates for a whole tree, and a view of one node's.
 
-import ./blending { Strength, blend, own_weight }
+import ./blending { Fraction, Strength, blend, own_weight, part_of }
 import ./evidence { Evidence, Value }
 import ./hierarchy { Hierarchy, Id, root }
 
@@ -77,4 +77,26 @@ pub fn Estimate.parent(self) -> Estimate<E>? {
 // Returns the node's children, in the order that they were added.
 pub fn Estimate.children(self) -> List<Estimate<E>> {
   @estimates.hierarchy.nodes[@id].children.map((_, id) => Estimate { estimates: @estimates, id })
+}
+
+// How much of an estimate came from the observed value of `source`.
+pub data Share<E: Evidence> { source: Estimate<E>, fraction: Fraction }
+
+// Returns the share of the node itself, and then of each ancestor up to the root. The estimate is
+// the average of their observed values, weighted by these shares.
+pub fn Estimate.shares(self) -> List<Share<E>> {
+  claim result.sum(share => share.fraction) == 1
+  claim every share in result { share.fraction >= 0 }
+
+  var shares = List<Share<E>>(), source = self, rest: Fraction = 1
+  while source.parent() is some(parent) {
+    weight = own_weight(source.evidence().count(), @estimates.strengths[source.level() - 1])
+    fraction = part_of(rest, weight)
+    shares.push(Share { source, fraction })
+    rest -= fraction
+    source = parent
+  }
+
+  shares.push(Share { source, fraction: rest })
+  shares
 }
