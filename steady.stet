@@ -7,6 +7,7 @@ import ./src/blending
 import ./src/counts
 import ./src/estimates
 import ./src/evidence
+import ./src/measurements
 import ./src/tree
 
 // The kinds of data.
@@ -14,6 +15,8 @@ pub trait Evidence = evidence.Evidence
 pub type Count = evidence.Count
 pub type Counts = counts.Counts
 pub type InvalidCounts = counts.InvalidCounts
+pub type Measurements = measurements.Measurements
+pub type InvalidMeasurements = measurements.InvalidMeasurements
 
 // What goes in.
 pub type Tree<E: Evidence> = tree.Tree<E>

@@ -1,4 +1,4 @@
-import steady { Counts, Pull, Tree }
+import steady { Counts, Measurements, Pull, Tree }
 import ./samples { Row, for_each_level, shops, tree_of }
 
 test "each level is pulled toward the estimates of the level above" {
@@ -7,6 +7,16 @@ test "each level is pulled toward the estimates of the level above" {
   expect estimates.get(["North"])?.value() == 0.5 * 0.125 + 0.5 * 0.25
   expect estimates.get(["North", "Whitby"])?.value() == 0.25 * 0.5 + 0.75 * 0.1875
   expect estimates.strengths == [24.0, 6.0]
+}
+
+test "averages are pooled by their counts, and pulled as rates are" {
+  var tree = Tree<Measurements>.new()
+  tree.add(["van"], Measurements([-1.0, 1.0]))
+  tree.add(["bike"], Measurements([8.0]))
+  tree.add(["van"], Measurements([0.0]))
+  estimates = tree.estimate([:fixed(1.0)])
+  expect estimates.root().evidence().count == 4
+  expect estimates.all().map(node => node.value()) == [2.0, 0.5, 5.0]
 }
 
 test "a node with no data gets its parent's estimate, even with no pull" {

@@ -1,0 +1,78 @@
+// Evidence for an average.
+
+import ./blending { blend, own_weight }
+import ./evidence { Count, Evidence, Value }
+
+// A summary of some measured values, such as delivery times. It takes the same room for any number.
+pub type Measurements {
+  pub readonly count: Count,
+  mean: Value,
+  // The sum of squared distances from the mean. A plain sum of squares would lose the spread of
+  // values that are far from zero.
+  squares: F64,
+}
+
+pub Measurements is Equal
+
+pub type InvalidMeasurements = count(Int) | value(F64) | standard_deviation(F64)
+
+InvalidMeasurements is Shown {
+  fn text(self) -> LogLine {
+    match self {
+      :count(count) => "there can't be {count} measurements"
+      :value(value) => "a measurement has to be from -1e100 to 1e100, and {value} isn't"
+      :standard_deviation(value) =>
+        "a standard deviation has to be from 0 to 1e100, and {value} isn't"
+    }
+  }
+}
+
+pub fn Measurements.new(values: [F64]) -> Measurements fails InvalidMeasurements {
+  var summary = Measurements.empty()
+  for value in values {
+    summary = summary.merged(Measurements.from_summary(1, value, 0.0))
+  }
+
+  summary
+}
+
+// For values that were already summarized, as by SQL's count, avg and stddev_samp.
+pub fn Measurements.from_summary(count: Int, mean: F64, standard_deviation: F64) -> Measurements
+    fails InvalidMeasurements {
+  claim if succeeds { result.count == count }
+
+  if count < 0 { fail :count(count) }
+
+  // Fewer than two values have no deviation, and no values have no mean, so those may be NaN.
+  if count == 0 { return Measurements.empty() }
+  value = Value.of(mean) else fail :value(mean)
+  if count == 1 { return Measurements { count, mean: value, squares: 0.0 } }
+
+  if not 0.0 <= standard_deviation <= 1e100 { fail :standard_deviation(standard_deviation) }
+  Measurements { count, mean: value, squares: standard_deviation.powi(2) * F64(count - 1) }
+}
+
+// The sample standard deviation, or none if there are fewer than two values.
+pub fn Measurements.standard_deviation(self) -> F64? {
+  if @count < 2 { none } else { (@squares / F64(@count - 1)).sqrt() }
+}
+
+pub Measurements is Evidence {
+  fn empty() -> Measurements { Measurements { count: 0, mean: 0.0, squares: 0.0 } }
+
+  fn count(self) -> Count { @count }
+
+  fn observed(self) -> Value? {
+    if @count == 0 { none } else { @mean }
+  }
+
+  fn merged(self, other: Measurements) -> Measurements {
+    weight = own_weight(other.count, F64(@count))
+    distance = other.mean - @mean
+    Measurements {
+      count: @count + other.count,
+      mean: blend(@mean, other.mean, weight),
+      squares: @squares + other.squares + distance * distance * F64(@count) * weight,
+    }
+  }
+}
