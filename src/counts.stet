@@ -1,5 +1,7 @@
 // Evidence for a rate.
 
+import math
+import ./beta_binomial { Outcomes }
 import ./evidence { Count, Evidence, Value }
 
 // How often something happened, out of the times that it could have, such as returns out of sales.
@@ -33,4 +35,35 @@ pub Counts is Evidence {
   fn merged(self, other: Counts) -> Counts {
     Counts { hits: @hits + other.hits, trials: @trials + other.trials }
   }
+
+  fn log_likelihood(families: [List<Counts>], strength: F64) -> F64 {
+    math.sum_of(families, siblings => family_log_likelihood(siblings, strength))
+  }
 }
+
+// The siblings' true rates are taken to come from one beta distribution. A normal approximation
+// would be cheaper, but if hits are rare, it takes one hit in two trials for a huge difference, and
+// weakens the pull on just the nodes that need it.
+fn family_log_likelihood(siblings: [Counts], strength: F64) -> F64 {
+  // Such a family would look the same at any strength.
+  if siblings.size < 2 or siblings.all(it => it.hits == 0) { return 0.0 }
+  if siblings.all(it => it.hits == it.trials) { return 0.0 }
+
+  // The distribution's mean is the siblings' average rate, weighted by how well each is known.
+  var hits = 0.0, misses = 0.0
+  for sibling in siblings {
+    weight_of_trial = 1.0 / (F64(sibling.trials) + strength)
+    hits += sibling.outcomes().hits * weight_of_trial
+    misses += sibling.outcomes().misses * weight_of_trial
+  }
+
+  weight = hits + misses
+  prior = Outcomes { hits: strength * hits / weight, misses: strength * misses / weight }
+  fit = math.sum_of(siblings, sibling => beta_binomial.log_likelihood(sibling.outcomes(), prior))
+
+  // That mean came from the siblings, so they're closer to it than to the true one. This is Cox and
+  // Reid's correction, without which small families would be pulled too hard.
+  fit - 0.5 * (weight * (strength + 1.0)).ln()
+}
+
+fn Counts.outcomes(self) -> Outcomes { Outcomes { hits: F64(@hits), misses: F64(@trials - @hits) } }

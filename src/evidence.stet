@@ -21,4 +21,9 @@ pub trait Evidence: Plain + Copy {
   merged(self, other: Self) -> Self
     require @count() + other.count() <= Int.max_value()
     claim result.count() == @count() + other.count()
+
+  // How well a strength explains the differences between siblings. Only its changes from one
+  // strength to another mean anything. Each family has one parent's children that have data, and
+  // the strength is finite and above zero.
+  log_likelihood(families: [List<Self>], strength: F64) -> F64
 }

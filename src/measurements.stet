@@ -75,4 +75,40 @@ pub Measurements is Evidence {
       squares: @squares + other.squares + distance * distance * F64(@count) * weight,
     }
   }
+
+  // The restricted likelihood (REML) of a normal model, in which values vary equally within every
+  // node, and true averages vary equally within every family. The strength is the ratio of those
+  // two variances, and the first is set to whatever fits best.
+  fn log_likelihood(families: [List<Measurements>], strength: F64) -> F64 {
+    var within = 0.0, between = 0.0, freedom = 0.0, log_determinant = 0.0
+    for siblings in families {
+      var mean = 0.0, total_weight = 0.0
+      for sibling in siblings {
+        count = F64(sibling.count)
+        weight = count * strength / (count + strength)
+        distance = sibling.mean - mean
+        portion = weight / (total_weight + weight)
+        between += distance * distance * total_weight * portion
+        mean += distance * portion
+        total_weight += weight
+
+        within += sibling.squares
+        freedom += count
+        log_determinant += (count / strength).log1p()
+      }
+
+      freedom -= 1.0
+      log_determinant += total_weight.ln()
+    }
+
+    -0.5 * (freedom * log_of_growth(within, between) + log_determinant)
+  }
+}
+
+// Returns ln(fixed + added), less a term that depends only on `fixed`. It's multiplied by a count
+// that may be huge, so `added` mustn't be lost in rounding.
+fn log_of_growth(fixed: F64, added: F64) -> F64 {
+  if added == 0.0 { return 0.0 }
+  if fixed == 0.0 { return added.ln() }
+  if added < fixed { (added / fixed).log1p() } else { (fixed + added).ln() - fixed.ln() }
 }

@@ -43,3 +43,24 @@ test "merging gives what the textbook's two passes do" (left: List<i16>, right: 
   for n in all { squares += (F64(n) - mean) * (F64(n) - mean) }
   expect merged.mean.is_near(mean, 1e-9) and merged.squares.is_near(squares, 1e-9 * squares)
 }
+
+// With equal counts, REML agrees with the analysis of variance. Here the mean squares are 2 within
+// and 32 between, so the true averages' variance is (32 - 2) / 2, and the strength is 2 / 15.
+test "the best strength for equal counts is the textbook's" {
+  families: List<List<Measurements>> = [
+    [Measurements([0.0, 2.0]), Measurements([4.0, 6.0]), Measurements([8.0, 10.0])],
+  ]
+
+  best = Measurements.log_likelihood(families, 2.0 / 15.0)
+  expect Measurements.log_likelihood(families, 2.0 / 15.0 * each(0.01, 0.999, 1.001, 100.0)) < best
+}
+
+test "single values suit every strength equally" {
+  families: List<List<Measurements>> = [
+    [Measurements([1.0]), Measurements([7.0]), Measurements([-3.0])],
+    [Measurements([50.0])],
+  ]
+
+  at_one = Measurements.log_likelihood(families, 1.0)
+  expect Measurements.log_likelihood(families, each(1e-9, 50.0, 1e9)).is_near(at_one, 1e-9)
+}
