@@ -1,0 +1,60 @@
+// Estimates a level's strength from how much its siblings differ.
+
+import ./blending { Strength }
+import ./evidence { Evidence }
+
+// At this strength, even one observation gets all but a trillionth of the weight.
+const weakest = 1e-12
+
+// A strength that's this many times the largest count leaves no node more than 0.1% of its weight.
+const as_good_as_infinite = 1000.0
+
+// Each family has one parent's children that have data. The result is infinite if the siblings
+// differ by no more than chance would explain.
+pub fn best_strength<E: Evidence>(families: [List<E>]) -> Strength {
+  counts = families.flat_map(siblings => siblings.map(sibling => sibling.count())).sorted()
+  largest = counts.last() else return F64.infinity()
+  median = F64(counts[counts.size / 2])
+
+  // The second term counts against a weak pull about as much as two more siblings would. A few tiny
+  // nodes often look wholly unlike by chance, and would otherwise get no pull at all.
+  best = highest_point(weakest, F64(largest) * as_good_as_infinite, strength => {
+    E.log_likelihood(families, strength) - (median / strength).log1p()
+  })
+
+  best else F64.infinity()
+}
+
+// Returns where `score` is highest, to within 0.1%, or none if it's still rising at `high`. It may
+// have several peaks, so every power of ten is tried before the search narrows.
+fn highest_point(low: F64, high: F64, score: fn(F64) -> F64) -> F64? {
+  var best = high, best_score = score(high)
+  decades = (high / low).log10().ceil().to_int() else panic("the range is finite")
+  for power in 1..=decades {
+    point = high / 10.0.powi(power)
+    point_score = score(point)
+    if point_score > best_score { (best, best_score) = (point, point_score) }
+  }
+
+  if best == high { return none }
+  golden_section((best / 10.0).ln(), (best * 10.0).ln(), power => score(power.exp())).exp()
+}
+
+// Returns the peak of `score` between `start` and `end`, to within 1/10,000 of their distance.
+fn golden_section(start: F64, end: F64, score: fn(F64) -> F64) -> F64 {
+  ratio = (5.0.sqrt() - 1.0) / 2.0
+
+  // The best point so far is always `ratio` of the way from `far` to `near`.
+  var far = start, near = end, best = start + ratio * (end - start), best_score = score(best)
+  for _ in 0..20 {
+    point = near + ratio * (far - near)
+    point_score = score(point)
+    if point_score > best_score {
+      (near, best, best_score) = (best, point, point_score)
+    } else {
+      (far, near) = (near, point)
+    }
+  }
+
+  best
+}
