@@ -3,6 +3,7 @@
 import ./blending { Strength }
 import ./estimates { Estimates }
 import ./evidence { Count, Evidence }
+import ./fitting { best_strength }
 import ./hierarchy { Hierarchy }
 
 pub type Tree<E: Evidence> {
@@ -53,7 +54,7 @@ pub fn Tree.add_node(edit self, path: [Str]) fails AddError { @add(path, E.empty
 pub fn Tree.depth(self) -> Int { @hierarchy.depth }
 
 // How hard the nodes at one level are pulled toward their parents.
-pub type Pull = fixed(Strength)
+pub type Pull = estimated | fixed(Strength)
 
 pub type EstimateError = no_data | wrong_number_of_pulls(Int, Int)
 
@@ -67,18 +68,39 @@ EstimateError is Shown {
   }
 }
 
-// Estimates every node. `pulls` has an item for each level, starting with the root's children.
-pub fn Tree.estimate(self, pulls: [Pull]) -> Estimates<E> fails EstimateError {
+// Estimates every node. `pulls` has an item for each level, starting with the root's children. If
+// it's left out, every level's strength is estimated.
+pub fn Tree.estimate(self, pulls: [Pull] = []) -> Estimates<E> fails EstimateError {
   if @count == 0 { fail :no_data }
 
   // A list of another size was probably meant for other levels than it would be used for.
-  if pulls.size != @depth() { fail :wrong_number_of_pulls(pulls.size, @depth()) }
+  if not pulls.is_empty() and pulls.size != @depth() {
+    fail :wrong_number_of_pulls(pulls.size, @depth())
+  }
 
-  strengths = pulls.map(pull => match pull {
-    :fixed(strength) => strength
-  })
+  pooled = @pooled()
+  var strengths = List<Strength>()
+  for index, families in @families_by_level(pooled) {
+    pull = if pulls.is_empty() { Pull.estimated } else { pulls[index] }
+    strengths.push(match pull {
+      :fixed(strength) => strength
+      :estimated => best_strength(families)
+    })
+  }
 
-  Estimates.new(@hierarchy, @pooled(), strengths)
+  Estimates.new(@hierarchy, pooled, strengths)
+}
+
+// For each level below the root, returns the evidence of the nodes that have any, grouped by
+// parent.
+fn Tree.families_by_level(self, pooled: [E]) -> List<List<List<E>>> {
+  var levels = List.filled(@depth(), List<List<E>>())
+  for parent in @hierarchy.nodes {
+    family = parent.children.map((_, id) => pooled[id]).filter(child => child.count() > 0)
+    if not family.is_empty() { levels[parent.level].push(family) }
+  }
+
+  levels
 }
 
 // Returns all the evidence at or under each node, by its id.
