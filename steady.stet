@@ -30,3 +30,4 @@ pub type Estimates<E: Evidence> = estimates.Estimates<E>
 pub type Estimate<E: Evidence> = estimates.Estimate<E>
 pub type Share<E: Evidence> = estimates.Share<E>
 pub type Fraction = blending.Fraction
+pub type Order = estimates.Order

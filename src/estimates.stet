@@ -48,6 +48,21 @@ pub fn Estimates.all(self) -> List<Estimate<E>> {
   List.filled_by(@values.size, id => Estimate { estimates: self, id })
 }
 
+pub type Order = highest_first | lowest_first
+
+// Returns the nodes at a level, in order of their estimates. Of two that tie, the one with more
+// data comes first, and then the one that was added first.
+pub fn Estimates.ranked(self, level: Int, order: Order) -> List<Estimate<E>> {
+  sign = match order {
+    :highest_first => -1.0
+    :lowest_first => 1.0
+  }
+
+  var nodes = @all().filter(node => node.level() == level)
+  nodes.sort_by(node => (sign * node.value(), -node.evidence().count()))
+  nodes
+}
+
 // One node's result. It borrows the Estimates that it came from.
 pub type Estimate<E: Evidence> { estimates: read Estimates<E>, id: Id }
 

@@ -1,0 +1,41 @@
+import steady { Counts, Estimates, Order, Tree }
+import ./samples { shops }
+
+fn names(estimates: Estimates<Counts>, level: Int, order: Order) -> List<Str> {
+  estimates.ranked(level, order).map(node => node.name())
+}
+
+test "a level is ranked by its estimates, and a tie goes to the node with more data" {
+  estimates = shops().estimate([:fixed(24.0), :fixed(14.0)])
+  expect names(estimates, 1, :highest_first) == ["South", "West", "North"]
+  expect names(estimates, 2, :lowest_first) == ["Leeds", "Whitby", "Bath", "Rye", "Hove"]
+  expect names(estimates, 3, :lowest_first).is_empty()
+
+  tied = shops().estimate([:fixed(F64.infinity()); 2])
+  expect names(tied, 2, each(Order.all)) == ["Hove", "Leeds", "Whitby", "Rye", "Bath"]
+}
+
+// The rarer that returns are, the more one in two stands out, and the fewer shops there are, the
+// more that one shop could sway the estimated strength.
+test "a shop with two sales and one return isn't the worst in the country" {
+  sales = each(1000, 100_000, 1_000_000_000)
+  var tree = Tree<Counts>.new()
+  for shop in 0..each(3, 20) {
+    tree.add(["shop {shop}"], Counts(40 + 25 * (shop % 3), sales))
+  }
+
+  tree.add(["tiny"], Counts(1, 2))
+
+  expect names(tree.estimate([:fixed(0.0)]), 1, :highest_first)[0] == "tiny"
+  expect names(tree.estimate(), 1, :highest_first)[0] == "shop 2"
+}
+
+test "nor is it when it's the only shop in its region" {
+  var tree = Tree<Counts>.new()
+  for shop in 0..12 {
+    tree.add(["{shop % 3}", "shop {shop}"], Counts(30 + 5 * shop, 1000))
+  }
+
+  tree.add(["islands", "tiny"], Counts(1, 2))
+  expect names(tree.estimate(), 2, :highest_first)[0] == "shop 11"
+}
