@@ -2,3 +2,20 @@
 
 Estimates a rate or an average for every node of a hierarchy, by blending the node's own evidence
 with its ancestors', so that tiny groups stop topping the rankings.
+
+demo/main.stet is a whole program to start from. It ranks some shops by their returns:
+
+    Shop            Returns  Sales  Observed  Estimate
+    South/Brighton      395   3300     12.0%     11.9%
+    South/Hove            0      0         -     11.2%
+    South/Rye             0      9      0.0%     11.0%
+    South/Dover          70    800      8.8%      9.7%
+    North/York          141   1900      7.4%      7.1%
+    North/Whitby          1      2     50.0%      6.1%
+    North/Leeds         228   4100      5.6%      5.6%
+    North/Hull           52   1150      4.5%      5.0%
+
+    Whitby's estimate of 6.1% comes from:
+        0.4%  North/Whitby
+       97.4%  North
+        2.2%  the whole country

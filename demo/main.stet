@@ -1,0 +1,53 @@
+// Ranks some shops by how many of their sales are returned, and explains the smallest one's rank.
+
+import steady { Counts, Estimate, Tree }
+import unicode
+
+data Shop { region: Str, name: Str, returns: Int, sales: Int }
+
+const shops = [
+  Shop { region: "North", name: "Leeds", returns: 228, sales: 4100 },
+  Shop { region: "North", name: "York", returns: 141, sales: 1900 },
+  Shop { region: "North", name: "Hull", returns: 52, sales: 1150 },
+  Shop { region: "North", name: "Whitby", returns: 1, sales: 2 },
+  Shop { region: "South", name: "Brighton", returns: 395, sales: 3300 },
+  Shop { region: "South", name: "Dover", returns: 70, sales: 800 },
+  Shop { region: "South", name: "Rye", returns: 0, sales: 9 },
+  Shop { region: "South", name: "Hove", returns: 0, sales: 0 },
+]
+
+fn main() {
+  var tree = Tree<Counts>.new()
+  for shop in shops {
+    tree.add([shop.region, shop.name], Counts(shop.returns, shop.sales))
+  }
+
+  estimates = tree.estimate()
+
+  print_ranking(estimates.ranked(2, :highest_first))
+  print_shares(estimates.get(["North", "Whitby"]) else panic("Whitby is one of the shops"))
+}
+
+fn print_ranking(ranking: [Estimate<Counts>]) {
+  var rows: List<List<Text>> = [["Shop", "Returns", "Sales", "Observed", "Estimate"]]
+  for shop in ranking {
+    counts = shop.evidence()
+    observed = shop.observed().map(percent) else "-"
+    rows.push([label(shop), "{counts.hits}", "{counts.trials}", observed, percent(shop.value())])
+  }
+
+  Console.print(unicode.format_table(rows, [:left, :right, :right, :right, :right]))
+}
+
+fn print_shares(shop: Estimate<Counts>) {
+  Console.print("{shop.name()}'s estimate of {percent(shop.value())} comes from:")
+  for share in shop.shares() {
+    Console.print("  {percent(F64(share.fraction)).pad_start(6)}  {label(share.source)}")
+  }
+}
+
+fn label(node: Estimate<Counts>) -> Text {
+  if node.level() == 0 { "the whole country" } else { node.path().join("/") }
+}
+
+fn percent(rate: F64) -> Text { "{(100.0 * rate).to_fixed(1)}%" }
