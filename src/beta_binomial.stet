@@ -2,19 +2,24 @@
 
 import math { tau }
 
-// Numbers of observations, which needn't be whole. As a beta distribution, they're what the
-// parent's rate is worth.
+// Numbers of observations, which needn't be whole.
 pub data Outcomes { hits: F64, misses: F64 }
 
-// Returns the log of the chance of `seen`, relative to the best chance that any rate gives it. Both
-// of the prior's numbers have to be above zero.
+// A beta distribution, as the observations that it's worth. Siblings share one, so the part of the
+// likelihood that depends only on it is worked out once.
+pub type Beta { prior: Outcomes, remainder: F64 }
+
+// Both numbers have to be above zero.
+pub fn Beta.new(prior: Outcomes) -> Beta { Beta { prior, remainder: prior.beta_remainder() } }
+
+// Returns the log of the chance of `seen`, relative to the best chance that any rate gives it.
 //
 // The textbook formula subtracts log-gammas, which for large counts are so much bigger than the
 // answer that rounding swamps it. Here their large parts have been canceled by Stirling's formula,
 // which leaves a test of whether `seen` and `prior` have the same rate, and some small remainders.
-pub fn log_likelihood(seen: Outcomes, prior: Outcomes) -> F64 {
-  both = Outcomes { hits: seen.hits + prior.hits, misses: seen.misses + prior.misses }
-  both.beta_remainder() - prior.beta_remainder() - seen.distance_to(both) - prior.distance_to(both)
+pub fn Beta.log_likelihood(self, seen: Outcomes) -> F64 {
+  both = Outcomes { hits: seen.hits + @prior.hits, misses: seen.misses + @prior.misses }
+  both.beta_remainder() - @remainder - seen.distance_to(both) - @prior.distance_to(both)
 }
 
 fn Outcomes.total(self) -> F64 { @hits + @misses }

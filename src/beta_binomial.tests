@@ -19,7 +19,7 @@ test "it agrees with drawing from an urn, for any size of prior" {
       for (hits, misses) in [(1, 0), (0, 1), (1, 1), (3, 40), (200, 0), (90, 110)] {
         expected = plain_log_likelihood(hits, misses, prior)
         seen = Outcomes { hits: F64(hits), misses: F64(misses) }
-        expect log_likelihood(seen, prior).is_near(expected, 1e-9)
+        expect Beta(prior).log_likelihood(seen).is_near(expected, 1e-9)
       }
     }
   }
@@ -29,5 +29,5 @@ test "it agrees with drawing from an urn, for any size of prior" {
 test "it stays precise for the largest counts" {
   seen = Outcomes { hits: 3e18, misses: 6e18 }
   prior = Outcomes { hits: 1e18, misses: 2e18 }
-  expect log_likelihood(seen, prior).is_near(0.5 * 0.25.ln(), 1e-9)
+  expect Beta(prior).log_likelihood(seen).is_near(0.5 * 0.25.ln(), 1e-9)
 }

@@ -1,7 +1,7 @@
 // Evidence for a rate.
 
 import math
-import ./beta_binomial { Outcomes }
+import ./beta_binomial { Beta, Outcomes }
 import ./evidence { Count, Evidence, Value }
 
 // How often something happened, out of the times that it could have, such as returns out of sales.
@@ -58,8 +58,8 @@ fn family_log_likelihood(siblings: [Counts], strength: F64) -> F64 {
   }
 
   weight = hits + misses
-  prior = Outcomes { hits: strength * hits / weight, misses: strength * misses / weight }
-  fit = math.sum_of(siblings, sibling => beta_binomial.log_likelihood(sibling.outcomes(), prior))
+  beta = Beta(Outcomes { hits: strength * hits / weight, misses: strength * misses / weight })
+  fit = math.sum_of(siblings, sibling => beta.log_likelihood(sibling.outcomes()))
 
   // That mean came from the siblings, so they're closer to it than to the true one. This is Cox and
   // Reid's correction, without which small families would be pulled too hard.
