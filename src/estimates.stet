@@ -13,6 +13,16 @@ pub type Estimates<E: Evidence> {
   // The strength that was used at each level, starting with the root's children.
   pub readonly strengths: List<Strength>,
 }
+  claim @pooled.size == @hierarchy.nodes.size and @values.size == @pooled.size
+  claim @pooled[root].observed() == @values[root]
+  claim every id in 1..@values.size {
+    is_pulled(@values[id], @pooled[id].observed(), @values[@hierarchy.nodes[id].parent])
+  }
+
+spec fn is_pulled(value: F64, observed: Value?, parent: F64) -> Bool {
+  own = observed else return identical(value, parent)
+  own <= value <= parent or parent <= value <= own
+}
 
 // Passes estimates down from the root, which has to have data.
 internal fn Estimates.new(
@@ -20,8 +30,15 @@ internal fn Estimates.new(
   take pooled: List<E>,
   take strengths: List<Strength>,
 ) -> Estimates<E> {
+  require pooled.size == hierarchy.nodes.size, strengths.size == hierarchy.depth
+
   var values: List<Value> = [pooled[root].observed() else panic("the root has data")]
   for id in 1..pooled.size {
+    invariant values.size == id and pooled[root].observed() == values[root]
+    invariant every done in 1..id {
+      is_pulled(values[done], pooled[done].observed(), values[hierarchy.nodes[done].parent])
+    }
+
     node = hierarchy.nodes[id]
     values.push(pulled_toward(values[node.parent], pooled[id], strengths[node.level - 1]))
   }
@@ -30,6 +47,8 @@ internal fn Estimates.new(
 }
 
 fn pulled_toward<E: Evidence>(parent: Value, evidence: E, strength: Strength) -> Value {
+  claim is_pulled(result, evidence.observed(), parent)
+
   observed = evidence.observed() else return parent
   blend(parent, observed, own_weight(evidence.count(), strength))
 }
@@ -65,6 +84,7 @@ pub fn Estimates.ranked(self, level: Int, order: Order) -> List<Estimate<E>> {
 
 // One node's result. It borrows the Estimates that it came from.
 pub type Estimate<E: Evidence> { estimates: read Estimates<E>, id: Id }
+  claim @id < @estimates.values.size
 
 // The estimated rate or average.
 pub fn Estimate.value(self) -> F64 { @estimates.values[@id] }

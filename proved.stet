@@ -1,0 +1,28 @@
+// This file is only here for its proofs, and the package's users can't import it. It states the
+// rules in terms of what they can call, for both kinds of evidence.
+
+import ./steady { Counts, Estimate, Evidence, Measurements }
+
+pub proof fn rates_keep_the_rules(node: Estimate<Counts>) {
+  claim lies_between(node)
+  claim inherits_if_empty(node)
+}
+
+pub proof fn averages_keep_the_rules(node: Estimate<Measurements>) {
+  claim lies_between(node)
+  claim inherits_if_empty(node)
+}
+
+// An estimate lies between the node's observed value and its parent's estimate, and the root's is
+// its observed value.
+spec fn lies_between<E: Evidence>(node: Estimate<E>) -> Bool {
+  parent = node.parent() else return node.observed() == node.value()
+  observed = node.observed() else return node.evidence().count() == 0
+  observed <= node.value() <= parent.value() or parent.value() <= node.value() <= observed
+}
+
+// A node with no data has exactly its parent's estimate.
+spec fn inherits_if_empty<E: Evidence>(node: Estimate<E>) -> Bool {
+  if node.evidence().count() > 0 { return true }
+  node.parent() is some(parent) and identical(node.value(), parent.value())
+}
