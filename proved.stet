@@ -1,7 +1,7 @@
 // This file is only here for its proofs, and the package's users can't import it. It states the
 // rules in terms of what they can call, for both kinds of evidence.
 
-import ./steady { Counts, Estimate, Evidence, Measurements }
+import ./steady { Counts, Estimate, Evidence, Measurements, Pull, Tree }
 
 pub proof fn rates_keep_the_rules(node: Estimate<Counts>) {
   claim lies_between(node)
@@ -25,4 +25,21 @@ spec fn lies_between<E: Evidence>(node: Estimate<E>) -> Bool {
 spec fn inherits_if_empty<E: Evidence>(node: Estimate<E>) -> Bool {
   if node.evidence().count() > 0 { return true }
   node.parent() is some(parent) and identical(node.value(), parent.value())
+}
+
+// A generic function's own claims are proved for the types that it's called with. These calls bring
+// in those about pooling, refusals and shares.
+pub fn use_counts(edit tree: Tree<Counts>, path: [Str], counts: Counts, pulls: [Pull]) {
+  tree.add(path, counts)
+  _ = tree.estimate(pulls).get(path)?.shares()
+}
+
+pub fn use_measurements(
+  edit tree: Tree<Measurements>,
+  path: [Str],
+  measurements: Measurements,
+  pulls: [Pull],
+) {
+  tree.add(path, measurements)
+  _ = tree.estimate(pulls).get(path)?.shares()
 }

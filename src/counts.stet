@@ -28,6 +28,8 @@ pub Counts is Evidence {
 
   fn count(self) -> Count { @trials }
 
+  spec fn hit_count(self) -> Int { @hits }
+
   fn observed(self) -> Value? {
     if @trials == 0 { none } else { F64(@hits) / F64(@trials) }
   }

@@ -32,6 +32,8 @@ internal fn Estimates.new(
 ) -> Estimates<E> {
   require pooled.size == hierarchy.nodes.size, strengths.size == hierarchy.depth
 
+  claim identical(result.reported_evidence(), old pooled)
+
   var values: List<Value> = [pooled[root].observed() else panic("the root has data")]
   for id in 1..pooled.size {
     invariant values.size == id and pooled[root].observed() == values[root]
@@ -82,6 +84,9 @@ pub fn Estimates.ranked(self, level: Int, order: Order) -> List<Estimate<E>> {
   nodes
 }
 
+// The evidence that each node reports, by its id.
+internal spec fn Estimates.reported_evidence(self) -> [E] { @pooled }
+
 // One node's result. It borrows the Estimates that it came from.
 pub type Estimate<E: Evidence> { estimates: read Estimates<E>, id: Id }
   claim @id < @estimates.values.size
@@ -93,7 +98,11 @@ pub fn Estimate.value(self) -> F64 { @estimates.values[@id] }
 pub fn Estimate.observed(self) -> F64? { @evidence().observed() }
 
 // All the data at or under the node.
-pub fn Estimate.evidence(self) -> E { @estimates.pooled[@id] }
+pub fn Estimate.evidence(self) -> E {
+  claim identical(result, @estimates.reported_evidence()[@id])
+
+  @estimates.pooled[@id]
+}
 
 // The root's name is empty.
 pub fn Estimate.name(self) -> Str { @estimates.hierarchy.nodes[@id].name }

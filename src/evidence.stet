@@ -8,10 +8,13 @@ pub type Value = F64 where -1e100 <= it <= 1e100
 // A summary of some observations.
 pub trait Evidence: Plain + Copy {
   empty() -> Self
-    claim result.count() == 0
+    claim result.count() == 0 and result.hit_count() == 0
 
   // The number of observations.
   count(self) -> Count
+
+  // How many of them were hits, so that claims can say that those add up too.
+  spec hit_count(self) -> Int
 
   // Their rate or average, or none if there aren't any.
   observed(self) -> Value?
@@ -21,6 +24,7 @@ pub trait Evidence: Plain + Copy {
   merged(self, other: Self) -> Self
     require @count() + other.count() <= Int.max_value()
     claim result.count() == @count() + other.count()
+    claim result.hit_count() == @hit_count() + other.hit_count()
 
   // How well a strength explains the differences between siblings. Only its changes from one
   // strength to another mean anything. Each family has one parent's children that have data, and

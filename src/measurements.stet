@@ -62,6 +62,8 @@ pub Measurements is Evidence {
 
   fn count(self) -> Count { @count }
 
+  spec fn hit_count(self) -> Int { 0 }
+
   fn observed(self) -> Value? {
     if @count == 0 { none } else { @mean }
   }

@@ -1,10 +1,12 @@
 // A hierarchy with evidence at its leaves.
 
+part tree_lemmas
+
 import ./blending { Strength }
 import ./estimates { Estimates }
 import ./evidence { Count, Evidence }
 import ./fitting { best_strength }
-import ./hierarchy { Hierarchy }
+import ./hierarchy { Hierarchy, root }
 
 pub type Tree<E: Evidence> {
   hierarchy: Hierarchy,
@@ -13,6 +15,8 @@ pub type Tree<E: Evidence> {
   // The number of observations in the whole tree.
   count: Count,
 }
+  claim @added.size == @hierarchy.nodes.size
+  claim @count == total(@added, :observations)
 
 // Only leaves have data, since a subtotal among the details would be counted twice.
 pub type AddError = not_a_leaf(List<Text>) | under_a_leaf(List<Text>) | too_many_observations
@@ -33,6 +37,13 @@ pub fn Tree.new() -> Tree<E> {
 
 // Adds evidence to what the leaf at `path` already has, and adds any nodes that are missing.
 pub fn Tree.add(edit self, path: [Str], evidence: E) fails AddError {
+  claim if fails { identical(self, old self) }
+  claim if succeeds {
+    every tally: Tally {
+      total(@added, tally) == total(old @added, tally) + amount(evidence, tally)
+    }
+  }
+
   nearest = @hierarchy.nearest(path)
   node = @hierarchy.nodes[nearest]
   if node.level < path.size {
@@ -71,6 +82,11 @@ EstimateError is Shown {
 // Estimates every node. `pulls` has an item for each level, starting with the root's children. If
 // it's left out, every level's strength is estimated.
 pub fn Tree.estimate(self, pulls: [Pull] = []) -> Estimates<E> fails EstimateError {
+  claim fails == (@count == 0 or (pulls.size > 0 and pulls.size != @depth()))
+  claim if succeeds {
+    every tally: Tally { @adds_up_to(result.reported_evidence(), tally) }
+  }
+
   if @count == 0 { fail :no_data }
 
   // A list of another size was probably meant for other levels than it would be used for.
@@ -105,11 +121,58 @@ fn Tree.families_by_level(self, pooled: [E]) -> List<List<List<E>>> {
 
 // Returns all the evidence at or under each node, by its id.
 fn Tree.pooled(self) -> List<E> {
+  claim every tally: Tally { @adds_up_to(result, tally) }
+
   var pooled = copy @added
   for id in reverse 1..pooled.size {
+    invariant @is_pooled_from(id, pooled, :observations)
+    invariant @is_pooled_from(id, pooled, :hits)
+
+    spec before = pooled
     parent = @hierarchy.nodes[id].parent
     pooled[parent] = pooled[parent].merged(pooled[id])
+    proof pooling_step(self, before, pooled, id, :observations)
+    proof pooling_step(self, before, pooled, id, :hits)
   }
 
   pooled
+}
+
+// The claims above are written in terms of these definitions, which are never compiled.
+
+// The two numbers that have to add up exactly.
+type Tally = observations | hits
+
+spec fn amount<E: Evidence>(evidence: E, tally: Tally) -> Int {
+  match tally {
+    :observations => evidence.count()
+    :hits => evidence.hit_count()
+  }
+}
+
+spec fn total<E: Evidence>(items: [E], tally: Tally) -> Int { items.sum(it => amount(it, tally)) }
+
+// The root has everything that was added, and each node has its own data and its children's.
+spec fn Tree.adds_up_to(self, pooled: [E], tally: Tally) -> Bool {
+  @is_pooled_from(1, pooled, tally) and amount(pooled[root], tally) == total(@added, tally)
+}
+
+// Whether just the nodes whose ids are `first` or more have been added to their parents.
+spec fn Tree.is_pooled_from(self, first: Int, pooled: [E], tally: Tally) -> Bool {
+  1 <= first <= pooled.size
+    and pooled.size == @added.size
+    and total(pooled[..first], tally) == total(@added, tally)
+    and every id in 0..pooled.size {
+      amount(pooled[id], tally)
+        == amount(@added[id], tally) + @children_total(id, first, pooled, tally)
+    }
+}
+
+// The total for those of a node's children whose ids are `first` or more.
+spec fn Tree.children_total(self, parent: Int, first: Int, pooled: [E], tally: Tally) -> Int {
+  decreases pooled.size - first
+
+  if not 0 <= first < min(pooled.size, @hierarchy.nodes.size) { return 0 }
+  own = if @hierarchy.nodes[first].parent == parent { amount(pooled[first], tally) } else { 0 }
+  own + @children_total(parent, first + 1, pooled, tally)
 }
