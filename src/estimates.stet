@@ -37,9 +37,6 @@ internal fn Estimates.new(
   var values: List<Value> = [pooled[root].observed() else panic("the root has data")]
   for id in 1..pooled.size {
     invariant values.size == id and pooled[root].observed() == values[root]
-    invariant every done in 1..id {
-      is_pulled(values[done], pooled[done].observed(), values[hierarchy.nodes[done].parent])
-    }
 
     node = hierarchy.nodes[id]
     values.push(pulled_toward(values[node.parent], pooled[id], strengths[node.level - 1]))

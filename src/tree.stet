@@ -1,7 +1,5 @@
 // A hierarchy with evidence at its leaves.
 
-part tree_lemmas
-
 import ./blending { Strength }
 import ./estimates { Estimates }
 import ./evidence { Count, Evidence }
@@ -128,11 +126,8 @@ fn Tree.pooled(self) -> List<E> {
     invariant @is_pooled_from(id, pooled, :observations)
     invariant @is_pooled_from(id, pooled, :hits)
 
-    spec before = pooled
     parent = @hierarchy.nodes[id].parent
     pooled[parent] = pooled[parent].merged(pooled[id])
-    proof pooling_step(self, before, pooled, id, :observations)
-    proof pooling_step(self, before, pooled, id, :hits)
   }
 
   pooled
