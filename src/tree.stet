@@ -22,11 +22,15 @@ pub type AddError = not_a_leaf(List<Text>) | under_a_leaf(List<Text>) | too_many
 AddError is Shown {
   fn text(self) -> LogLine {
     match self {
-      :not_a_leaf(path) => "{path.join("/")} has children, so it can't have data of its own"
-      :under_a_leaf(path) => "{path.join("/")} has data of its own, so it can't have children"
+      :not_a_leaf(path) => "{label(path)} has children, so it can't have data of its own"
+      :under_a_leaf(path) => "{label(path)} has data of its own, so it can't have children"
       :too_many_observations => "the tree would have more observations than an Int can count"
     }
   }
+}
+
+fn label(path: [Text]) -> LogLine {
+  if path.is_empty() { "the root" } else { "{path.join("/")}" }
 }
 
 pub fn Tree.new() -> Tree<E> {
