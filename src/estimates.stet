@@ -126,11 +126,14 @@ pub data Share<E: Evidence> { source: Estimate<E>, fraction: Fraction }
 // Returns the share of the node itself, and then of each ancestor up to the root. The estimate is
 // the average of their observed values, weighted by these shares.
 pub fn Estimate.shares(self) -> List<Share<E>> {
+  claim terminates
   claim result.sum(share => share.fraction) == 1
   claim every share in result { share.fraction >= 0 }
 
   var shares = List<Share<E>>(), source = self, rest: Fraction = 1
   while source.parent() is some(parent) {
+    decreases source.id
+
     weight = own_weight(source.evidence().count(), @estimates.strengths[source.level() - 1])
     fraction = part_of(rest, weight)
     shares.push(Share { source, fraction })

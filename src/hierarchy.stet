@@ -58,8 +58,12 @@ fn Hierarchy.add_child(edit self, parent: Id, name: Str) -> Id {
 
 // Returns the names that lead from the root to a node.
 pub fn Hierarchy.path(self, id: Id) -> List<Text> {
+  claim terminates
+
   var names = List<Text>(), at = id
   while at != root {
+    decreases at
+
     names.push(@nodes[at].name)
     at = @nodes[at].parent
   }
