@@ -10,7 +10,8 @@ pub type Weight = F64 where 0.0 <= it <= 1.0
 
 // The weight that a node's own data gets against its parent's estimate.
 pub fn own_weight(count: Count, strength: Strength) -> Weight {
-  if count == 0 { 0.0 } else { F64(count) / (F64(count) + strength) }
+  // This is count / (count + strength), in a form whose rounding never favors a smaller count.
+  if count == 0 { 0.0 } else { 1.0 / (1.0 + strength / F64(count)) }
 }
 
 // Returns the value that's `weight` of the way from `start` to `end`.

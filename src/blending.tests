@@ -22,3 +22,7 @@ test "a part is rounded to the nearest unit" {
   expect part_of(0.5, 0.25) == 0.125
   expect part_of(0.3, 0.0) == 0 and part_of(0.3, 1.0) == 0.3
 }
+
+test "rounding doesn't give the smaller of two close counts more weight" {
+  expect own_weight((1 << 31) - 1, 3e-7) <= own_weight(1 << 31, 3e-7)
+}
