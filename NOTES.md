@@ -17,3 +17,15 @@
 5. Less data never means a weaker pull, so a shop with two sales and one return isn't ranked the
    worst in the country.
 6. Data that's refused leaves the tree as it was.
+
+## Other rules
+- In a ranking, a tie goes to the node with more data, and then to the one that was added first.
+  Nodes with no data are ranked too.
+- Names are compared exactly as they're spelled, and may be empty or contain a slash.
+- Empty evidence is accepted at a node with children, since it adds nothing.
+- A tree holds as many observations as an Int can count, and refuses more.
+- A list of pulls that's too long or too short is refused, and an empty one estimates every level.
+- Estimates don't change when more is added to the tree that they came from.
+- The order in which measurements are added can change the last digits of an average.
+- Estimating a strength squares the differences between measurements, so it can't see those under
+  about 1e-150.

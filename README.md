@@ -1,9 +1,37 @@
 # steady
 
 Estimates a rate or an average for every node of a hierarchy, by blending the node's own evidence
-with its ancestors', so that tiny groups stop topping the rankings.
+with its ancestors', so that tiny groups stop topping the rankings. A shop with two sales and one
+return is no longer the worst in the country.
 
-demo/main.stet is a whole program to start from. It ranks some shops by their returns:
+Add it to your project with `stet add PATH_TO_THIS_FOLDER stats/steady`, and then:
+
+```stet
+import stats/steady { Counts, Tree }
+
+fn main() {
+  var tree = Tree<Counts>.new()
+  tree.add(["North", "Leeds"], Counts(228, 4100))  // 228 returns in 4,100 sales
+  tree.add(["North", "York"], Counts(141, 1900))
+  tree.add(["North", "Whitby"], Counts(1, 2))
+  tree.add(["South", "Brighton"], Counts(395, 3300))
+
+  estimates = tree.estimate()
+  for shop in estimates.ranked(2, :highest_first) {
+    own_share = F64(shop.shares()[0].fraction)
+    Console.print("{shop.name()} {shop.value().to_fixed(3)}, own share {own_share.to_fixed(2)}")
+  }
+}
+```
+
+That prints:
+
+    Brighton 0.119, own share 0.64
+    York 0.068, own share 0.50
+    Whitby 0.063, own share 0.00
+    Leeds 0.058, own share 0.69
+
+demo/main.stet is a longer example, which prints:
 
     Shop            Returns  Sales  Observed  Estimate
     South/Brighton      395   3300     12.0%     11.9%
@@ -19,3 +47,66 @@ demo/main.stet is a whole program to start from. It ranks some shops by their re
         0.4%  North/Whitby
        97.4%  North
         2.2%  the whole country
+
+## The calls
+
+A `Tree<Counts>` estimates rates, and a `Tree<Measurements>` estimates averages. A path names a
+node, and the root's is `[]`. The root is at level 0, and leaves may be at any level.
+
+| Call | What it does |
+|-|-|
+| `Counts(hits, trials)` | Evidence for a rate. It fails unless `0 <= hits <= trials`. |
+| `Measurements([12.5, 9.0])` | Evidence for an average. It fails on NaN, or beyond ±1e100. |
+| `Measurements.from_summary(count, mean, standard_deviation)` | The same, already summarized. |
+| `tree.add(path, evidence)` | Adds to a leaf. It fails if a node would have both data and children. |
+| `tree.add_node(path)` | Adds a node with no data, so that it gets an estimate too. |
+| `tree.estimate()` | Estimates every level's strength, and then every node. It fails if there's no data. |
+| `tree.estimate([:estimated, :fixed(50.0)])` | The same, with a choice for each level below the root. |
+| `estimates.strengths` | The strength that was used at each level below the root. |
+| `estimates.get(path)`, `root()`, `all()` | One node's result, or all of them. |
+| `estimates.ranked(level, :highest_first)` | A level's results in order. There's also `:lowest_first`. |
+| `node.value()`, `observed()`, `evidence()` | The estimate, the raw value if there is one, and the pooled data. |
+| `node.shares()` | A `source` and a `fraction` for the node itself, and then for each ancestor. |
+| `node.name()`, `path()`, `level()`, `parent()`, `children()` | Where the node is. |
+
+## How it estimates
+
+The root's estimate is its observed value. Any other node with `n` observations at or under it gets
+
+    weight   = n / (n + strength)
+    estimate = weight * observed + (1 - weight) * parent's estimate
+
+So a level's strength is the number of observations that a parent's estimate is worth. At 0 there's
+no pull, and at infinity each node gets its parent's estimate.
+
+An estimated strength is the one that best explains how much the level's siblings differ, by a
+beta-binomial likelihood for rates and a normal one (REML) for averages. With little data, it leans
+toward a stronger pull. **It's infinite if siblings differ by no more than chance would explain,**
+or if nothing can tell, as when each has one observation. They then tie, so supply a strength if you
+need them apart. The normal model is swayed by wild outliers, so take logs of very skewed values.
+
+For a million leaves (bench/main.stet), building the tree and estimating it took about half a
+second, in under 500 MB. Estimating the strengths added 4 s for rates and 0.2 s for averages.
+
+## What's proved
+
+These hold for both kinds of evidence, whatever the strengths, on every call that returns:
+- Each estimate lies between the node's observed value and its parent's estimate, even after
+  rounding. The root's is its observed value.
+- A node with no data gets exactly its parent's estimate.
+- Observations and hits add up exactly. Each node has its own and its children's, and the root has
+  all that were added.
+- A result's shares sum to exactly one, and none is negative. They're decimals with 15 places.
+- An `add` that's refused leaves the tree as it was.
+
+## What's only tested
+
+- That a path leads to the right node, and which data is refused, against a plain list of rows.
+- The observed values, the formula above, and that the shares rebuild the estimate to within rounding.
+- That less data never means a weaker pull, and that one return in two sales doesn't top a ranking
+  of ordinary shops.
+- Estimated strengths, on simulated data whose true strength is known. With 1,200 leaves they come
+  within 25%, except that for pairs of very unlike rates they can be nearly twice too strong. With
+  only a few nodes at a level, they're much rougher.
+- That extreme counts, values and depths don't cause a panic. Indexes and ranges are also checked at
+  run time, so a negative strength panics. Test one from outside with `Strength.of(number)`.
