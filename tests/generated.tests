@@ -1,0 +1,134 @@
+// Generated trees of both kinds, compared with the plain model.
+
+import arrays
+import steady { Counts, Estimate, Estimates, Evidence, Measurements, Pull, Tree }
+import ./model { Model, Row, parent_of }
+import ./samples { Name, for_each_level }
+
+// Paths are short so that they often overlap, and most are long enough to leave room for others.
+data Path { region: Name, shop: Name?, rest: List<Name> } where rest.size <= 2
+
+fn Path.names(self) -> List<Text> {
+  shop = @shop else return [@region.name]
+  ([@region, shop] + @rest).map(name => Text(name.name))
+}
+
+data CountsRow { path: Path, hits: u16, misses: u16 }
+data ValuesRow { path: Path, values: List<i16> }
+
+// A tree and a model that were given the same rows. No observation is further from 0 than `scale`.
+type Twins<E: Evidence> { tree: Tree<E>, model: Model, scale: F64 }
+
+fn Twins.add(edit self, row: Row, evidence: E) {
+  if @model.add(row) {
+    @tree.add(row.path, evidence)
+  } else {
+    expect @tree.add(row.path, evidence) fails :not_a_leaf(_) | :under_a_leaf(_)
+  }
+}
+
+fn rates(rows: [CountsRow]) -> Twins<Counts> {
+  var twins = Twins { tree: Tree<Counts>.new(), model: Model(), scale: 1.0 }
+  twins.add(Row { path: ["always"], count: 3, sum: 1 }, Counts(1, 3))
+  for row in rows {
+    trials = Int(row.hits) + row.misses
+    twins.add(
+      Row { path: row.path.names(), count: trials, sum: row.hits },
+      Counts(row.hits, trials),
+    )
+  }
+
+  twins
+}
+
+fn averages(rows: [ValuesRow]) -> Twins<Measurements> {
+  var twins = Twins { tree: Tree<Measurements>.new(), model: Model(), scale: 32_768.0 }
+  twins.add(Row { path: ["always"], count: 2, sum: 3 }, Measurements([1.0, 2.0]))
+  for row in rows {
+    sum = row.values.sum(value => Int(value))
+    evidence = Measurements(row.values.map(value => F64(value)))
+    twins.add(Row { path: row.path.names(), count: row.values.size, sum }, evidence)
+  }
+
+  twins
+}
+
+// Generated floats are mostly extreme, so these stand for the strengths that blend two values.
+type Choice = any_pull(Pull) | eighths(u8) | whole(u16)
+
+fn Choice.pull(self) -> Pull {
+  match self {
+    :any_pull(pull) => pull
+    :eighths(count) => :fixed(F64(count) / 8.0)
+    :whole(strength) => :fixed(F64(strength))
+  }
+}
+
+fn Twins.expect_agreement(self, choices: [Choice; 3]) {
+  paths = @model.paths()
+  expect @tree.depth() == paths.map(path => path.size).max()
+
+  pulls = for_each_level(arrays.map(choices, choice => choice.pull()), @tree.depth())
+  estimates = @tree.estimate(pulls)
+  expect estimates.strengths.size == pulls.size
+  for level, pull in pulls {
+    if pull is :fixed(strength) { expect estimates.strengths[level] == strength }
+  }
+
+  strengths = estimates.strengths.map(strength => F64(strength))
+  expect estimates.all().map(node => node.path()) == paths
+  for path in paths {
+    node = estimates.get(path) else panic("the tree has lost {path}")
+    expect estimates.get(path + ["missing"]) is none
+    @expect_place(node, path)
+    @expect_values(node, path, strengths)
+    @expect_shares(node, path, strengths)
+  }
+}
+
+fn Twins.expect_place(self, node: Estimate<E>, path: [Text]) {
+  expect node.path() == path and node.level() == path.size and node.name() == (path.last() else "")
+  expect node.children().map(child => child.path()) == @model.children(path)
+  expect (node.parent() is none) == path.is_empty()
+  if node.parent() is some(parent) { expect parent.path() == parent_of(path) }
+}
+
+fn Twins.expect_values(self, node: Estimate<E>, path: [Text], strengths: [F64]) {
+  tolerance = 1e-14 * @scale
+  expect node.evidence().count() == @model.count(path)
+  expect node.value().is_near(@model.estimate(path, strengths), tolerance)
+  if @model.observed(path) is some(observed) {
+    expect node.observed()?.is_near(observed, tolerance) == true
+  } else {
+    expect node.observed() is none and node.value() == node.parent()?.value()
+  }
+}
+
+fn Twins.expect_shares(self, node: Estimate<E>, path: [Text], strengths: [F64]) {
+  shares = node.shares()
+  expect shares.size == path.size + 1 and shares.sum(share => share.fraction) == 1
+
+  // Each fraction is rounded to 15 places, and takes on the rounding of those before it.
+  tolerance = 1e-15 * F64(shares.size)
+  var rebuilt = 0.0
+  for steps_up, share in shares {
+    level = path.size - steps_up
+    expect share.source.path() == path[..level]
+    expect F64(share.fraction).is_near(@model.share(path, level, strengths), tolerance)
+    if share.source.observed() is some(observed) {
+      rebuilt += F64(share.fraction) * observed
+    } else {
+      expect share.fraction == 0
+    }
+  }
+
+  expect rebuilt.is_near(node.value(), tolerance * @scale)
+}
+
+test "a tree of rates agrees with the model" (rows: List<CountsRow>, choices: [Choice; 3]) {
+  rates(rows).expect_agreement(choices)
+}
+
+test "a tree of averages agrees with the model" (rows: List<ValuesRow>, choices: [Choice; 3]) {
+  averages(rows).expect_agreement(choices)
+}

@@ -1,0 +1,69 @@
+// A slow, plain version of the package, written from README.md and NOTES.md. It has no tree, only a
+// list of rows, and it shares no code with the package.
+
+// Some observations at a leaf, and their sum. For a rate, that's the number of hits.
+pub data Row { path: List<Text>, count: Int, sum: Int }
+
+pub type Model { rows: List<Row> = [] }
+
+pub fn Model.new() -> Model { Model {} }
+
+pub fn parent_of(path: [Text]) -> [Text] { path[..path.size - 1] }
+
+fn Row.is_at_or_under(self, path: [Text]) -> Bool { @path.first_items(path.size) == path }
+
+fn Row.has_data_above(self, other: Row) -> Bool {
+  @count > 0 and other.path.size > @path.size and other.is_at_or_under(@path)
+}
+
+// Returns false if the row is refused.
+pub fn Model.add(edit self, take row: Row) -> Bool {
+  if @rows.any(other => other.has_data_above(row) or row.has_data_above(other)) { return false }
+  @rows.push(row)
+  true
+}
+
+// Every node's path, in the order that they were added.
+pub fn Model.paths(self) -> List<List<Text>> {
+  var paths = List<List<Text>>()
+  for row in @rows {
+    for end in 0..=row.path.size { paths.push_unique(row.path[..end]) }
+  }
+
+  paths
+}
+
+pub fn Model.children(self, parent: [Text]) -> List<List<Text>> {
+  @paths().filter(path => not path.is_empty() and parent_of(path) == parent)
+}
+
+pub fn Model.count(self, path: [Text]) -> Int {
+  @rows.sum(row => if row.is_at_or_under(path) { row.count } else { 0 })
+}
+
+pub fn Model.sum(self, path: [Text]) -> Int {
+  @rows.sum(row => if row.is_at_or_under(path) { row.sum } else { 0 })
+}
+
+pub fn Model.observed(self, path: [Text]) -> F64? {
+  if @count(path) == 0 { none } else { F64(@sum(path)) / F64(@count(path)) }
+}
+
+fn Model.weight(self, path: [Text], strengths: [F64]) -> F64 {
+  if path.is_empty() { return 1.0 }
+  n = F64(@count(path))
+  if n == 0.0 { 0.0 } else { n / (n + strengths[path.size - 1]) }
+}
+
+pub fn Model.estimate(self, path: [Text], strengths: [F64]) -> F64 {
+  weight = @weight(path, strengths)
+  own = weight * (@observed(path) else 0.0)
+  if path.is_empty() { own } else { own + (1.0 - weight) * @estimate(parent_of(path), strengths) }
+}
+
+// The share that a node gets from its ancestor at `level`, or from itself if that's its own level.
+pub fn Model.share(self, path: [Text], level: Int, strengths: [F64]) -> F64 {
+  var share = @weight(path[..level], strengths)
+  for below in level + 1..=path.size { share *= 1.0 - @weight(path[..below], strengths) }
+  share
+}
