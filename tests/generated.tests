@@ -1,7 +1,7 @@
 // Generated trees of both kinds, compared with the plain model.
 
 import arrays
-import steady { Counts, Estimate, Estimates, Evidence, Measurements, Pull, Tree }
+import steady { Counts, Estimate, Estimates, Evidence, Measurements, Order, Pull, Tree }
 import ./model { Model, Row, parent_of }
 import ./samples { Name, for_each_level }
 
@@ -84,6 +84,10 @@ fn Twins.expect_agreement(self, choices: [Choice; 3]) {
     @expect_values(node, path, strengths)
     @expect_shares(node, path, strengths)
   }
+
+  for level in -1..=@tree.depth() + 1 {
+    for order in Order.all { @expect_ranking(estimates, level, order) }
+  }
 }
 
 fn Twins.expect_place(self, node: Estimate<E>, path: [Text]) {
@@ -123,6 +127,14 @@ fn Twins.expect_shares(self, node: Estimate<E>, path: [Text], strengths: [F64]) 
   }
 
   expect rebuilt.is_near(node.value(), tolerance * @scale)
+}
+
+// This goes by the package's estimates, since the model rounds differently and could split a tie.
+fn Twins.expect_ranking(self, estimates: Estimates<E>, level: Int, order: Order) {
+  paths = @model.paths().filter(path => path.size == level)
+  values = paths.map(path => estimates.get(path)?.value() else panic("the tree has lost {path}"))
+  expected = @model.ranked(paths, values, is_highest_first: order == :highest_first)
+  expect estimates.ranked(level, order).map(node => node.path()) == expected
 }
 
 test "a tree of rates agrees with the model" (rows: List<CountsRow>, choices: [Choice; 3]) {

@@ -67,3 +67,32 @@ pub fn Model.share(self, path: [Text], level: Int, strengths: [F64]) -> F64 {
   for below in level + 1..=path.size { share *= 1.0 - @weight(path[..below], strengths) }
   share
 }
+
+// Puts each path after all those that beat it. They're given in the order that they were added.
+pub fn Model.ranked(
+  self,
+  paths: [List<Text>],
+  values: [F64],
+  is_highest_first: Bool,
+) -> List<List<Text>> {
+  counts = paths.map(path => @count(path))
+  var ranking = List.filled(paths.size, List<Text>())
+  for at, path in paths {
+    var ahead = 0
+    for other in 0..paths.size {
+      is_ahead = if values[other] != values[at] {
+        (values[other] > values[at]) == is_highest_first
+      } else if counts[other] != counts[at] {
+        counts[other] > counts[at]
+      } else {
+        other < at
+      }
+
+      if is_ahead { ahead += 1 }
+    }
+
+    ranking[ahead] = path
+  }
+
+  ranking
+}

@@ -1,7 +1,7 @@
-import steady { Counts, Estimates, Order, Tree }
+import steady { Counts, Estimates, Evidence, Measurements, Order, Tree }
 import ./samples { shops }
 
-fn names(estimates: Estimates<Counts>, level: Int, order: Order) -> List<Str> {
+fn names<E: Evidence>(estimates: Estimates<E>, level: Int, order: Order) -> List<Str> {
   estimates.ranked(level, order).map(node => node.name())
 }
 
@@ -13,6 +13,27 @@ test "a level is ranked by its estimates, and a tie goes to the node with more d
 
   tied = shops().estimate([:fixed(F64.infinity()); 2])
   expect names(tied, 2, each(Order.all)) == ["Hove", "Leeds", "Whitby", "Rye", "Bath"]
+}
+
+test "averages are ranked across zero, and minus zero ties with zero" {
+  zero = each(0.0, -0.0)
+  var tree = Tree<Measurements>.new()
+  tree.add(["cold"], Measurements([-3.0]))
+  tree.add(["small"], Measurements([zero]))
+  tree.add(["large"], Measurements([-zero; 2]))
+  tree.add(["warm"], Measurements([2.0]))
+  estimates = tree.estimate([:fixed(0.0)])
+  expect names(estimates, 1, :lowest_first) == ["cold", "large", "small", "warm"]
+  expect names(estimates, 1, :highest_first) == ["warm", "large", "small", "cold"]
+}
+
+// A sort may treat a long list differently from the short ones that are generated.
+test "many nodes that tie stay in the order that they were added" {
+  var tree = Tree<Counts>.new()
+  for shop in 0..300 { tree.add(["{shop}"], Counts(shop % 3, 10)) }
+  expected = [2, 1, 0].flat_map(hits => List.filled_by(100, at => "{3 * at + hits}"))
+  expect tree.estimate([:fixed(5.0)]).ranked(1, :highest_first).map(it => Text(it.name()))
+    == expected
 }
 
 // The rarer that returns are, the more one in two stands out, and the fewer shops there are, the
