@@ -16,6 +16,9 @@ pub type Tree<E: Evidence> {
   claim @added.size == @hierarchy.nodes.size
   claim @count == total(@added, :observations)
 
+  // No node has both data and children.
+  claim every id in 1..@added.size { @added[@hierarchy.nodes[id].parent].count() == 0 }
+
 // Only leaves have data, since a subtotal among the details would be counted twice.
 pub type AddError = not_a_leaf(List<Text>) | under_a_leaf(List<Text>) | too_many_observations
 
@@ -45,6 +48,22 @@ pub fn Tree.add(edit self, path: [Str], evidence: E) fails AddError {
       total(@added, tally) == total(old @added, tally) + amount(evidence, tally)
     }
   }
+
+  claim fails == (old self).refuses(path, evidence)
+
+  // The evidence lands at the node that the path names, and no other node's changes.
+  claim if succeeds {
+    @hierarchy.extends(old @hierarchy)
+      and @hierarchy.find(path) is some(leaf)
+      and every id in 0..@added.size {
+        identical(
+          @added[id],
+          if id == leaf { (old self).own(id).merged(evidence) } else { (old self).own(id) },
+        )
+      }
+  }
+
+  claim every id in old @added.size..@added.size { @hierarchy.is_on(id, path) }
 
   nearest = @hierarchy.nearest(path)
   node = @hierarchy.nodes[nearest]
@@ -150,6 +169,21 @@ spec fn amount<E: Evidence>(evidence: E, tally: Tally) -> Int {
 }
 
 spec fn total<E: Evidence>(items: [E], tally: Tally) -> Int { items.sum(it => amount(it, tally)) }
+
+// What was added at a node, which is nothing if it doesn't exist yet.
+spec fn Tree.own(self, id: Int) -> E { @added.get(id) else E.empty() }
+
+// Whether there would be too many observations, or a node with both data and children.
+spec fn Tree.refuses(self, path: [Str], evidence: E) -> Bool {
+  @count + evidence.count() > Int.max_value() or any id, node in @hierarchy.nodes {
+    @hierarchy.is_on(id, path)
+      and if node.level < path.size {
+        @added[id].count() > 0
+      } else {
+        evidence.count() > 0 and not node.children.is_empty()
+      }
+  }
+}
 
 // The root has everything that was added, and each node has its own data and its children's.
 spec fn Tree.adds_up_to(self, pooled: [E], tally: Tally) -> Bool {
