@@ -28,10 +28,9 @@ spec fn inherits_if_empty<E: Evidence>(node: Estimate<E>) -> Bool {
 }
 
 // A generic function's own claims are proved for the types that it's called with. These calls bring
-// in those about pooling, refusals and shares.
+// in those about pooling, refusals, paths and shares.
 pub fn use_counts(edit tree: Tree<Counts>, path: [Str], counts: Counts, pulls: [Pull]) {
-  tree.add(path, counts)
-  _ = tree.estimate(pulls).get(path)?.shares()
+  use_every_call(edit tree, path, counts, pulls)
 }
 
 pub fn use_measurements(
@@ -40,6 +39,13 @@ pub fn use_measurements(
   measurements: Measurements,
   pulls: [Pull],
 ) {
-  tree.add(path, measurements)
-  _ = tree.estimate(pulls).get(path)?.shares()
+  use_every_call(edit tree, path, measurements, pulls)
+}
+
+fn use_every_call<E: Evidence>(edit tree: Tree<E>, path: [Str], evidence: E, pulls: [Pull]) {
+  tree.add(path, evidence)
+  estimates = tree.estimate(pulls)
+  _ = estimates.all()
+  node = estimates.get(path) else return
+  _ = (node.path(), node.children(), node.shares())
 }

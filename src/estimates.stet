@@ -2,7 +2,7 @@
 
 import ./blending { Fraction, Strength, blend, own_weight, part_of }
 import ./evidence { Evidence, Value }
-import ./hierarchy { Hierarchy, Id, root }
+import ./hierarchy { Hierarchy, Id, is_rising, root }
 
 // The estimates for a tree as it was when they were made.
 pub type Estimates<E: Evidence> {
@@ -33,6 +33,7 @@ internal fn Estimates.new(
   require pooled.size == hierarchy.nodes.size, strengths.size == hierarchy.depth
 
   claim identical(result.reported_evidence(), old pooled)
+  claim identical(result.shape(), old hierarchy)
 
   var values: List<Value> = [pooled[root].observed() else panic("the root has data")]
   for id in 1..pooled.size {
@@ -58,11 +59,17 @@ pub fn Estimates.root(self) -> Estimate<E> { Estimate { estimates: self, id: roo
 pub fn Estimates.get(self, path: [Str]) -> Estimate<E>? {
   from self
 
+  claim if result is some(node) { node.is_from(self) }
+  claim every id in 0..@values.size { @hierarchy.has_path(id, path) == (result?.id == id) }
+
   Estimate { estimates: self, id: try @hierarchy.find(path) }
 }
 
 // Returns every node's estimate, in the order that the nodes were added, so parents come first.
 pub fn Estimates.all(self) -> List<Estimate<E>> {
+  claim result.size == @values.size
+  claim every id, node in result { node.is_from(self) and node.id == id }
+
   List.filled_by(@values.size, id => Estimate { estimates: self, id })
 }
 
@@ -84,9 +91,13 @@ pub fn Estimates.ranked(self, level: Int, order: Order) -> List<Estimate<E>> {
 // The evidence that each node reports, by its id.
 internal spec fn Estimates.reported_evidence(self) -> [E] { @pooled }
 
+internal spec fn Estimates.shape(self) -> Hierarchy { @hierarchy }
+
 // One node's result. It borrows the Estimates that it came from.
 pub type Estimate<E: Evidence> { estimates: read Estimates<E>, id: Id }
   claim @id < @estimates.values.size
+
+spec fn Estimate.is_from(self, estimates: Estimates<E>) -> Bool { identical(@estimates, estimates) }
 
 // The estimated rate or average.
 pub fn Estimate.value(self) -> F64 { @estimates.values[@id] }
@@ -104,19 +115,35 @@ pub fn Estimate.evidence(self) -> E {
 // The root's name is empty.
 pub fn Estimate.name(self) -> Str { @estimates.hierarchy.nodes[@id].name }
 
-pub fn Estimate.path(self) -> List<Text> { @estimates.hierarchy.path(@id) }
+pub fn Estimate.path(self) -> List<Text> {
+  claim @estimates.hierarchy.has_path(@id, result)
+
+  @estimates.hierarchy.path(@id)
+}
 
 // The root is at level 0, its children are at level 1, and so on.
 pub fn Estimate.level(self) -> Int { @estimates.hierarchy.nodes[@id].level }
 
 // Returns none for the root.
 pub fn Estimate.parent(self) -> Estimate<E>? {
+  claim (result is none) == (@id == root)
+  claim if result is some(parent) {
+    parent.is_from(@estimates) and parent.id == @estimates.hierarchy.nodes[@id].parent
+  }
+
   if @id == root { return none }
   Estimate { estimates: @estimates, id: @estimates.hierarchy.nodes[@id].parent }
 }
 
 // Returns the node's children, in the order that they were added.
 pub fn Estimate.children(self) -> List<Estimate<E>> {
+  claim every child in result { child.is_from(@estimates) }
+  claim every id, node in @estimates.hierarchy.nodes {
+    (id != root and node.parent == @id) == any child in result { child.id == id }
+  }
+
+  claim is_rising(result.map(child => child.id))
+
   @estimates.hierarchy.nodes[@id].children.map((_, id) => Estimate { estimates: @estimates, id })
 }
 

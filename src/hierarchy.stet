@@ -31,6 +31,9 @@ pub type Hierarchy { pub readonly nodes: List<Node>, pub readonly depth: Size }
     }
   }
 
+  // Children are listed once each, in the order that they were added.
+  claim every node in @nodes { is_rising(node.children.values()) }
+
 pub fn Hierarchy.new() -> Hierarchy {
   Hierarchy { nodes: [Node { name: "", parent: root, level: 0 }], depth: 0 }
 }
@@ -191,5 +194,11 @@ pub spec fn Hierarchy.extends(self, earlier: Hierarchy) -> Bool {
     @nodes[id].name == node.name
       and @nodes[id].parent == node.parent
       and @nodes[id].level == node.level
+  }
+}
+
+pub spec fn is_rising(ids: [Id]) -> Bool {
+  every later in 0..ids.size {
+    every earlier in 0..later { ids[earlier] < ids[later] }
   }
 }

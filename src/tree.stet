@@ -108,6 +108,8 @@ pub fn Tree.estimate(self, pulls: [Pull] = []) -> Estimates<E> fails EstimateErr
     every tally: Tally { @adds_up_to(result.reported_evidence(), tally) }
   }
 
+  claim if succeeds { identical(result.shape(), @hierarchy) }
+
   if @count == 0 { fail :no_data }
 
   // A list of another size was probably meant for other levels than it would be used for.
