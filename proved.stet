@@ -2,15 +2,18 @@
 // rules in terms of what they can call, for both kinds of evidence.
 
 import ./steady { Counts, Estimate, Evidence, Measurements, Pull, Tree }
+import ./src/blending { is_blend_of, is_weight_of, own_weight }
 
 pub proof fn rates_keep_the_rules(node: Estimate<Counts>) {
   claim lies_between(node)
   claim inherits_if_empty(node)
+  claim follows_the_formula(node)
 }
 
 pub proof fn averages_keep_the_rules(node: Estimate<Measurements>) {
   claim lies_between(node)
   claim inherits_if_empty(node)
+  claim follows_the_formula(node)
 }
 
 // An estimate lies between the node's observed value and its parent's estimate, and the root's is
@@ -25,6 +28,15 @@ spec fn lies_between<E: Evidence>(node: Estimate<E>) -> Bool {
 spec fn inherits_if_empty<E: Evidence>(node: Estimate<E>) -> Bool {
   if node.evidence().count() > 0 { return true }
   node.parent() is some(parent) and identical(node.value(), parent.value())
+}
+
+// An estimate is what README.md's formula gives, to within rounding.
+spec fn follows_the_formula<E: Evidence>(node: Estimate<E>) -> Bool {
+  parent = node.parent() else return true
+  observed = node.observed() else return true
+  weight = own_weight(node.evidence().count(), node.strength())
+  is_weight_of(weight, node.evidence().count(), node.strength())
+    and is_blend_of(node.value(), parent.value(), observed, weight)
 }
 
 // A generic function's own claims are proved for the types that it's called with. These calls bring

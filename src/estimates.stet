@@ -1,6 +1,6 @@
 // The estimates for a whole tree, and a view of one node's.
 
-import ./blending { Fraction, Strength, blend, own_weight, part_of }
+import ./blending { Fraction, Strength, blend, is_blend_of, own_weight, part_of }
 import ./evidence { Evidence, Value }
 import ./hierarchy { Hierarchy, Id, is_rising, root }
 
@@ -19,6 +19,28 @@ pub type Estimates<E: Evidence> {
     is_pulled(@values[id], @pooled[id].observed(), @values[@hierarchy.nodes[id].parent])
   }
 
+  claim @strengths.size == @hierarchy.depth
+  claim every id in 1..@values.size {
+    is_blended(
+      @values[id],
+      @pooled[id],
+      @values[@hierarchy.nodes[id].parent],
+      @strengths[@hierarchy.nodes[id].level - 1],
+    )
+  }
+
+// `own_weight` has a claim of its own, which ties it to README.md's formula.
+spec fn is_blended<E: Evidence>(
+  value: Value,
+  evidence: E,
+  parent: Value,
+  strength: Strength,
+) -> Bool {
+  observed = evidence.observed() else return true
+  weight = own_weight(evidence.count(), strength)
+  is_blend_of(value, parent, observed, weight)
+}
+
 spec fn is_pulled(value: F64, observed: Value?, parent: F64) -> Bool {
   own = observed else return identical(value, parent)
   own <= value <= parent or parent <= value <= own
@@ -33,7 +55,7 @@ internal fn Estimates.new(
   require pooled.size == hierarchy.nodes.size, strengths.size == hierarchy.depth
 
   claim identical(result.reported_evidence(), old pooled)
-  claim identical(result.shape(), old hierarchy)
+  claim identical(result.shape(), old hierarchy) and identical(result.strengths, old strengths)
 
   var values: List<Value> = [pooled[root].observed() else panic("the root has data")]
   for id in 1..pooled.size {
@@ -48,6 +70,7 @@ internal fn Estimates.new(
 
 fn pulled_toward<E: Evidence>(parent: Value, evidence: E, strength: Strength) -> Value {
   claim is_pulled(result, evidence.observed(), parent)
+  claim is_blended(result, evidence, parent, strength)
 
   observed = evidence.observed() else return parent
   blend(parent, observed, own_weight(evidence.count(), strength))
@@ -98,6 +121,9 @@ pub type Estimate<E: Evidence> { estimates: read Estimates<E>, id: Id }
   claim @id < @estimates.values.size
 
 spec fn Estimate.is_from(self, estimates: Estimates<E>) -> Bool { identical(@estimates, estimates) }
+
+// The strength at the node's level. Nothing pulls on the root.
+pub spec fn Estimate.strength(self) -> Strength { @estimates.strengths.get(@level() - 1) else 0.0 }
 
 // The estimated rate or average.
 pub fn Estimate.value(self) -> F64 { @estimates.values[@id] }

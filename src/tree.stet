@@ -109,6 +109,7 @@ pub fn Tree.estimate(self, pulls: [Pull] = []) -> Estimates<E> fails EstimateErr
   }
 
   claim if succeeds { identical(result.shape(), @hierarchy) }
+  claim if succeeds { is_as_supplied(result.strengths, pulls) }
 
   if @count == 0 { fail :no_data }
 
@@ -120,6 +121,8 @@ pub fn Tree.estimate(self, pulls: [Pull] = []) -> Estimates<E> fails EstimateErr
   pooled = @pooled()
   var strengths = List<Strength>()
   for index, families in @families_by_level(pooled) {
+    invariant strengths.size == index and is_as_supplied(strengths, pulls)
+
     pull = if pulls.is_empty() { Pull.estimated } else { pulls[index] }
     strengths.push(match pull {
       :fixed(strength) => strength
@@ -171,6 +174,13 @@ spec fn amount<E: Evidence>(evidence: E, tally: Tally) -> Int {
 }
 
 spec fn total<E: Evidence>(items: [E], tally: Tally) -> Int { items.sum(it => amount(it, tally)) }
+
+// Whether each level that was given a strength has that one.
+spec fn is_as_supplied(strengths: [Strength], pulls: [Pull]) -> Bool {
+  every level, strength in strengths {
+    if pulls.get(level) is some(:fixed(supplied)) { strength == supplied }
+  }
+}
 
 // What was added at a node, which is nothing if it doesn't exist yet.
 spec fn Tree.own(self, id: Int) -> E { @added.get(id) else E.empty() }
