@@ -1,6 +1,6 @@
 // The estimates for a whole tree, and a view of one node's.
 
-import ./blending { Fraction, Strength, blend, is_blend_of, own_weight, part_of }
+import ./blending { Fraction, Strength, blend, is_blend_of, is_part_of, own_weight, part_of }
 import ./evidence { Evidence, Value }
 import ./hierarchy { Hierarchy, Id, is_rising, root }
 
@@ -182,10 +182,23 @@ pub fn Estimate.shares(self) -> List<Share<E>> {
   claim terminates
   claim result.sum(share => share.fraction) == 1
   claim every share in result { share.fraction >= 0 }
+  claim result.size == @level() + 1 and @are_sources_of(result)
+  claim are_weighted(result[..@level()])
+  claim every share in result {
+    if share.source.evidence().count() == 0 { share.fraction == 0 }
+  }
 
   var shares = List<Share<E>>(), source = self, rest: Fraction = 1
   while source.parent() is some(parent) {
     decreases source.id
+    invariant source.is_from(@estimates) and shares.size + source.level() == @level()
+    invariant @are_sources_of(shares) and source.id == @source_after(shares)
+    invariant 0 <= rest <= 1 and rest == 1 - shares.sum(share => share.fraction)
+    invariant are_weighted(shares)
+    invariant every share in shares {
+      share.fraction >= 0
+        and if share.source.evidence().count() == 0 { share.fraction == 0 } else { true }
+    }
 
     weight = own_weight(source.evidence().count(), @estimates.strengths[source.level() - 1])
     fraction = part_of(rest, weight)
@@ -196,4 +209,27 @@ pub fn Estimate.shares(self) -> List<Share<E>> {
 
   shares.push(Share { source, fraction: rest })
   shares
+}
+
+// Whether the shares' sources are this node, and then its ancestors in order.
+spec fn Estimate.are_sources_of(self, shares: [Share<E>]) -> Bool {
+  every at, share in shares {
+    share.source.is_from(@estimates) and share.source.id == @source_after(shares[..at])
+  }
+}
+
+spec fn Estimate.source_after(self, shares: [Share<E>]) -> Int {
+  last = shares.last() else return @id
+  last.source.estimates.hierarchy.nodes[last.source.id].parent
+}
+
+// Whether each source has its own weight's part of what the sources before it left.
+spec fn are_weighted<E: Evidence>(shares: [Share<E>]) -> Bool {
+  every at, share in shares {
+    is_part_of(
+      share.fraction,
+      1 - shares[..at].sum(it => it.fraction),
+      own_weight(share.source.evidence().count(), share.source.strength()),
+    )
+  }
 }
