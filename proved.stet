@@ -40,7 +40,7 @@ spec fn follows_the_formula<E: Evidence>(node: Estimate<E>) -> Bool {
 }
 
 // A generic function's own claims are proved for the types that it's called with. These calls bring
-// in those about pooling, refusals, paths and shares.
+// in those about pooling, refusals, paths, shares and rankings.
 pub fn use_counts(edit tree: Tree<Counts>, path: [Str], counts: Counts, pulls: [Pull]) {
   use_every_call(edit tree, path, counts, pulls)
 }
@@ -57,7 +57,7 @@ pub fn use_measurements(
 fn use_every_call<E: Evidence>(edit tree: Tree<E>, path: [Str], evidence: E, pulls: [Pull]) {
   tree.add(path, evidence)
   estimates = tree.estimate(pulls)
-  _ = estimates.all()
   node = estimates.get(path) else return
   _ = (node.path(), node.children(), node.shares())
+  _ = estimates.ranked(node.level(), :highest_first)
 }

@@ -101,14 +101,46 @@ pub type Order = highest_first | lowest_first
 // Returns the nodes at a level, in order of their estimates. Of two that tie, the one with more
 // data comes first, and then the one that was added first.
 pub fn Estimates.ranked(self, level: Int, order: Order) -> List<Estimate<E>> {
-  sign = match order {
-    :highest_first => -1.0
-    :lowest_first => 1.0
+  claim every node in result { node.is_from(self) and node.level() == level }
+  claim every id, node in @hierarchy.nodes {
+    if node.level == level {
+      any listed in result { listed.id == id }
+    }
+  }
+
+  claim every later in 0..result.size {
+    every earlier in 0..later { result[earlier].beats(result[later], order) }
   }
 
   var nodes = @all().filter(node => node.level() == level)
-  nodes.sort_by(node => (sign * node.value(), -node.evidence().count()))
+  prove every later in 0..nodes.size {
+    every earlier in 0..later { nodes[earlier].id < nodes[later].id }
+  }
+
+  nodes.sort_by(node => node.rank_key(order))
+  prove every later in 0..nodes.size {
+    every earlier in 0..later {
+      not (nodes[later].rank_key(order) < nodes[earlier].rank_key(order))
+    }
+  }
+
+  prove every later in 0..nodes.size {
+    every earlier in 0..later {
+      nodes[earlier].rank_key(order) < nodes[later].rank_key(order)
+        or nodes[earlier].id < nodes[later].id
+    }
+  }
+
   nodes
+}
+
+fn Estimate.rank_key(self, order: Order) -> (F64, Int) {
+  value = match order {
+    :highest_first => -@value()
+    :lowest_first => @value()
+  }
+
+  (value, -@evidence().count())
 }
 
 // The evidence that each node reports, by its id.
@@ -209,6 +241,18 @@ pub fn Estimate.shares(self) -> List<Share<E>> {
 
   shares.push(Share { source, fraction: rest })
   shares
+}
+
+spec fn Estimate.beats(self, other: Estimate<E>, order: Order) -> Bool {
+  if @value() != other.value() {
+    return (@value() > other.value()) == (order == :highest_first)
+  }
+
+  if @evidence().count() != other.evidence().count() {
+    return @evidence().count() > other.evidence().count()
+  }
+
+  @id < other.id
 }
 
 // Whether the shares' sources are this node, and then its ancestors in order.
