@@ -2,7 +2,8 @@
 
 Estimates a rate or an average for every node of a hierarchy, by blending the node's own evidence
 with its ancestors', so that tiny groups stop topping the rankings. A shop with two sales and one
-return is no longer the worst in the country.
+return is pulled toward its region's rate, and so is [seldom](#when-a-tiny-shop-still-comes-first)
+the worst in the country.
 
 Add it to your project with `stet add PATH_TO_THIS_FOLDER stats/steady`, and then:
 
@@ -87,6 +88,23 @@ need them apart. The normal model is swayed by wild outliers, so take logs of ve
 
 For a million leaves (bench/main.stet), building the tree and estimating it took about half a
 second, in under 500 MB. Estimating the strengths added 4 s for rates and 0.2 s for averages.
+
+## When a tiny shop still comes first
+
+Start from the estimate of the shop's nearest ancestor that has other data too. The shop's `n`
+observations move it from there toward its own observed value, by this part of the way:
+
+    reach = 1 - the product of strength / (n + strength), over each level below that ancestor
+
+**It's the worst just when that takes it past every other shop's estimate.** For one return in two
+sales, that can happen in three ways:
+- **A supplied strength is weak.** Beside shops with 50 and 90 returns in 1,000 sales, it's the worst
+  at a strength of 40, and not at 50.
+- **It's alone in its branch,** so the same two sales count at every level. If it's the only shop in
+  its district and its region, it's the worst of those three even at 140 for each level, and not at
+  150. With estimated strengths it isn't the worst there.
+- **It's in the worst region,** and no neighbor is plainly above that region's rate. This can happen
+  with estimated strengths too.
 
 ## What's proved
 

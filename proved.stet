@@ -2,7 +2,7 @@
 // rules in terms of what they can call, for both kinds of evidence.
 
 import ./steady { Counts, Estimate, Evidence, Measurements, Pull, Tree }
-import ./src/blending { is_blend_of, is_weight_of, own_weight }
+import ./src/blending { is_blend_of, is_modest, is_weight_of, own_weight }
 
 pub proof fn rates_keep_the_rules(node: Estimate<Counts>) {
   claim lies_between(node)
@@ -14,6 +14,21 @@ pub proof fn averages_keep_the_rules(node: Estimate<Measurements>) {
   claim lies_between(node)
   claim inherits_if_empty(node)
   claim follows_the_formula(node)
+}
+
+pub proof fn small_rates_stay_behind(small: Estimate<Counts>, large: Estimate<Counts>) {
+  claim stays_behind(small, large)
+
+  compare_blends(small, large)
+}
+
+pub proof fn small_averages_stay_behind(
+  small: Estimate<Measurements>,
+  large: Estimate<Measurements>,
+) {
+  claim stays_behind(small, large)
+
+  compare_blends(small, large)
 }
 
 // An estimate lies between the node's observed value and its parent's estimate, and the root's is
@@ -37,6 +52,39 @@ spec fn follows_the_formula<E: Evidence>(node: Estimate<E>) -> Bool {
   weight = own_weight(node.evidence().count(), node.strength())
   is_weight_of(weight, node.evidence().count(), node.strength())
     and is_blend_of(node.value(), parent.value(), observed, weight)
+}
+
+// A node never gets further out than a sibling that has at least as much data, and whose observed
+// value is at least as far from their parent's estimate, on the same side.
+spec fn stays_behind<E: Evidence>(small: Estimate<E>, large: Estimate<E>) -> Bool {
+  (start, near, far) = comparable_values(small, large) else return true
+  if start <= near <= far and small.value() > large.value() { return false }
+  not (start >= near >= far and small.value() < large.value())
+}
+
+// The parent's estimate and both observed values, if `large` is a sibling with at least as much
+// data.
+spec fn comparable_values<E: Evidence>(small: Estimate<E>, large: Estimate<E>) -> (F64, F64, F64)? {
+  if not small.is_sibling_of(large) { return none }
+  if small.evidence().count() > large.evidence().count() { return none }
+  (start, near, far) = ((try small.parent()).value(), try small.observed(), try large.observed())
+  if is_modest(start) and is_modest(near) and is_modest(far) { (start, near, far) } else { none }
+}
+
+proof fn compare_blends<E: Evidence>(small: Estimate<E>, large: Estimate<E>) {
+  claim stays_behind(small, large)
+
+  (start, near, far) = comparable_values(small, large) else return
+  (fewer, more, strength) = (small.evidence().count(), large.evidence().count(), small.strength())
+  prove identical(large.strength(), strength)
+  blending.less_data_never_has_more_weight(fewer, more, strength)
+  blending.less_never_goes_further(
+    start,
+    near,
+    far,
+    own_weight(fewer, strength),
+    own_weight(more, strength),
+  )
 }
 
 // A generic function's own claims are proved for the types that it's called with. These calls bring

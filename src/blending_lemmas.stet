@@ -2,6 +2,46 @@
 
 part of blending
 
+pub proof fn less_data_never_has_more_weight(fewer: Count, more: Count, strength: Strength) {
+  require fewer <= more
+
+  claim own_weight(fewer, strength) <= own_weight(more, strength)
+
+  if fewer > 0 {
+    prove 1.0 <= F64(fewer) <= F64(more)
+    prove 0.0 <= strength / F64(more) <= strength / F64(fewer)
+    prove 1.0 <= 1.0 + strength / F64(more) <= 1.0 + strength / F64(fewer)
+    prove 1.0 / (1.0 + strength / F64(fewer)) <= 1.0 / (1.0 + strength / F64(more))
+  }
+}
+
+// A blend that has less weight, toward an end that's no further away, doesn't go as far.
+pub proof fn less_never_goes_further(
+  start: Value,
+  near: Value,
+  far: Value,
+  less: Weight,
+  more: Weight,
+) {
+  require less <= more, start.abs() <= 1e50, near.abs() <= 1e50, far.abs() <= 1e50
+
+  claim blend(start, near, less) returns _ and blend(start, far, more) returns _
+  claim if start <= near <= far { blend(start, near, less) <= blend(start, far, more) }
+  claim if start >= near >= far { blend(start, near, less) >= blend(start, far, more) }
+
+  rounding_is_small(start, near, less)
+  rounding_is_small(start, far, more)
+  if start <= near <= far {
+    prove 0.0 <= near - start <= far - start <= 3e50
+    prove less * (near - start) <= more * (near - start) <= more * (far - start)
+    prove start + less * (near - start) <= start + more * (far - start)
+  } else if start >= near >= far {
+    prove 0.0 >= near - start >= far - start >= -3e50
+    prove less * (near - start) >= more * (near - start) >= more * (far - start)
+    prove start + less * (near - start) >= start + more * (far - start)
+  }
+}
+
 proof fn rounding_is_small(start: F64, end: F64, weight: F64) {
   require start.abs() <= 1e50, end.abs() <= 1e50, 0.0 <= weight <= 1.0
 

@@ -38,7 +38,7 @@ spec fn is_blended<E: Evidence>(
 ) -> Bool {
   observed = evidence.observed() else return true
   weight = own_weight(evidence.count(), strength)
-  is_blend_of(value, parent, observed, weight)
+  identical(value, blend(parent, observed, weight)) and is_blend_of(value, parent, observed, weight)
 }
 
 spec fn is_pulled(value: F64, observed: Value?, parent: F64) -> Bool {
@@ -153,6 +153,13 @@ pub type Estimate<E: Evidence> { estimates: read Estimates<E>, id: Id }
   claim @id < @estimates.values.size
 
 spec fn Estimate.is_from(self, estimates: Estimates<E>) -> Bool { identical(@estimates, estimates) }
+
+pub spec fn Estimate.is_sibling_of(self, other: Estimate<E>) -> Bool {
+  @is_from(other.estimates)
+    and @id != root
+    and other.id != root
+    and @parent()?.id == other.parent()?.id
+}
 
 // The strength at the node's level. Nothing pulls on the root.
 pub spec fn Estimate.strength(self) -> Strength { @estimates.strengths.get(@level() - 1) else 0.0 }
