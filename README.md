@@ -89,6 +89,25 @@ need them apart. The normal model is swayed by wild outliers, so take logs of ve
 For a million leaves (bench/main.stet), building the tree and estimating it took about half a
 second, in under 500 MB. Estimating the strengths added 4 s for rates and 0.2 s for averages.
 
+## How good an estimated strength is
+
+These are for 1,200 simulated shops, with 1 to 1,000 trials or 1 to 100 measurements each, and most
+of them small. The last two columns are the shops' estimated strength divided by the true one.
+
+| Data | Families | True strength | Median | At least 9 draws in 10 |
+|-|-|-|-|-|
+| Rates | 4 of 300 | 3 | 1.0 | 0.85 to 1.15 |
+| Rates | 4 of 300 | 40 | 1.0 | 0.85 to 1.2 |
+| Rates | 600 pairs | 3 | 1.55 | 1.3 to 1.9 |
+| Rates | 600 pairs | 40 | 1.2 | 0.9 to 1.6 |
+| Averages | 4 of 300 | 0.5 | 1.0 | 0.85 to 1.15 |
+| Averages | 4 of 300 | 20 | 1.0 | 0.8 to 1.25 |
+| Averages | 600 pairs | 0.5 | 1.0 | 0.85 to 1.2 |
+| Averages | 600 pairs | 20 | 1.0 | 0.7 to 1.6 |
+
+So pairs of rates are pulled too hard. Fewer nodes give a much rougher answer: with the rates of 20
+shops, it's out by more than a factor of two in a quarter to a half of the draws.
+
 ## When a tiny shop still comes first
 
 Start from the estimate of the shop's nearest ancestor that has other data too. The shop's `n`
@@ -123,8 +142,7 @@ These hold for both kinds of evidence, whatever the strengths, on every call tha
 - The observed values, the formula above, and that the shares rebuild the estimate to within rounding.
 - That less data never means a weaker pull, and that one return in two sales doesn't top a ranking
   of ordinary shops.
-- Estimated strengths, on simulated data whose true strength is known. With 1,200 leaves they come
-  within 25%, except that for pairs of very unlike rates they can be nearly twice too strong. With
-  only a few nodes at a level, they're much rougher.
+- Estimated strengths, on simulated data whose true strength is known, with 100 draws for each row of
+  the table.
 - That extreme counts, values and depths don't cause a panic. Indexes and ranges are also checked at
   run time, so a negative strength panics. Test one from outside with `Strength.of(number)`.

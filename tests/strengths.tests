@@ -1,37 +1,14 @@
 // Estimated strengths, tried on made-up data whose true rates and averages are known.
 
-import random { Rng }
-import steady { Counts, Estimates, Evidence, Measurements, Tree }
+import steady { Counts, Measurements, Pull, Tree }
 import ./samples { shops }
+import ./simulated { drawn_averages, drawn_rates, median, squared_error }
 
-// The draws come from Pólya's urn, which is the same as drawing a true rate from a beta
-// distribution with this mean and strength, and then counting hits at that rate.
-fn draw_counts(edit rng: Rng, mean: F64, strength: F64, trials: Int) -> Counts {
-  var hits = 0
-  for done in 0..trials {
-    if rng.chance((mean * strength + F64(hits)) / (strength + F64(done))) { hits += 1 }
-  }
-
-  Counts(hits, trials)
-}
-
-// Sizes are spread evenly on a log scale, so most shops are small.
-fn draw_size(edit rng: Rng, largest: F64) -> Int {
-  largest.pow(rng.float()).to_int() else panic("it's at most `largest`")
-}
+const shops_only: [Pull; 2] = [:fixed(0.0), :estimated]
 
 // Returns the strength that's estimated for shops whose rates were drawn with the given one.
 fn recovered_strength(strength: F64, regions: Int, shops_in_each: Int) -> F64 {
-  var rng = random.new(1), tree = Tree<Counts>.new()
-  for region in 0..regions {
-    mean = 0.05 + 0.4 * rng.float()
-    for shop in 0..shops_in_each {
-      trials = draw_size(edit rng, 1000.0)
-      tree.add(["{region}", "{shop}"], draw_counts(edit rng, mean, strength, trials))
-    }
-  }
-
-  tree.estimate().strengths[1]
+  drawn_rates(1, strength, regions, shops_in_each).estimate().strengths[1]
 }
 
 test "the strength behind some rates is recovered, from small or large families" {
@@ -48,30 +25,53 @@ test "for pairs of very unlike rates, the estimated pull errs on the strong side
 test "the strength behind some averages is recovered, and the estimates beat the raw ones" {
   (regions, shops_in_each) = each((4, 300), (600, 2))
   strength = each(0.5, 20.0)
-  var rng = random.new(2), tree = Tree<Measurements>.new(), truths = List<F64>()
-  for region in 0..regions {
-    mean = 100.0 + rng.normal()
-    for shop in 0..shops_in_each {
-      truth = mean + rng.normal()
-      size = draw_size(edit rng, 100.0)
-      values = List.filled_by(size, _ => truth + strength.sqrt() * rng.normal())
-      tree.add(["{region}", "{shop}"], Measurements(values))
-      truths.push(truth)
-    }
-  }
-
+  (tree, truths) = drawn_averages(2, strength, regions, shops_in_each)
   estimates = tree.estimate()
   expect estimates.strengths[1].is_near(strength, 0.25 * strength)
-  expect squared_error(estimates, truths) < squared_error(tree.estimate([:fixed(0.0); 2]), truths)
+  expect squared_error(estimates, 2, truths)
+    < squared_error(tree.estimate([:fixed(0.0); 2]), 2, truths)
 }
 
-fn squared_error<E: Evidence>(estimates: Estimates<E>, truths: [F64]) -> F64 {
-  var total = 0.0
-  for at, shop in estimates.all().filter(node => node.level() == 2) {
-    total += (shop.value() - truths[at]).powi(2)
-  }
+// One draw says little, so these are the rows of README.md's table, each on 100 draws. The ranges
+// were chosen from 1,000 other draws.
+fn expect_spread<F>(typical: F64, low: F64, high: F64, ratio_for_seed: fn(Int) -> F64 fails F) {
+  ratios = List.filled_by(100, ratio_for_seed)
+  expect median(ratios).is_near(typical, 0.06)
+  expect ratios.count(ratio => low <= ratio <= high) >= 90
+}
 
-  total
+test "over many draws of rates, estimated strengths spread as README.md says" {
+  set_time_limit(120s)
+  (regions, shops_in_each, strength, typical, low, high) = each(
+    (4, 300, 3.0, 1.0, 0.85, 1.15),
+    (4, 300, 40.0, 1.0, 0.85, 1.2),
+    (600, 2, 3.0, 1.55, 1.3, 1.9),
+    (600, 2, 40.0, 1.2, 0.9, 1.6),
+  )
+
+  expect_spread(typical, low, high, seed => {
+    drawn_rates(seed, strength, regions, shops_in_each).estimate(shops_only).strengths[1] / strength
+  })
+}
+
+test "over many draws of averages, estimated strengths spread as README.md says" {
+  set_time_limit(120s)
+  (regions, shops_in_each, strength, low, high) = each(
+    (4, 300, 0.5, 0.85, 1.15),
+    (4, 300, 20.0, 0.8, 1.25),
+    (600, 2, 0.5, 0.85, 1.2),
+    (600, 2, 20.0, 0.7, 1.6),
+  )
+
+  expect_spread(1.0, low, high, seed => {
+    (tree, _) = drawn_averages(seed, strength, regions, shops_in_each)
+    tree.estimate(shops_only).strengths[1] / strength
+  })
+}
+
+test "with only 20 shops, an estimated strength is often out by a factor of two" {
+  ratios = List.filled_by(100, seed => drawn_rates(seed, 40.0, 4, 5).estimate().strengths[1] / 40.0)
+  expect 25 <= ratios.count(ratio => not 0.5 <= ratio <= 2.0) <= 50
 }
 
 test "the unit of measurement doesn't change a strength" {
