@@ -5,6 +5,10 @@
   supplied strength is weak, if it's alone in its branch for several levels, or if it's in the worst
   region. README.md has the cases. Ruling them out would take another formula, or a ranking by
   something other than the estimates.
+- **What is a region's true rate?** It's taken to be that of the shops it has, and not of a wider
+  population that they were drawn from. So an estimated strength above the leaves includes the
+  differences between shops, and is weaker than the regions' own effect would give. That suits the
+  regions' estimates and costs the shops' a little. README.md has the figures.
 - **What are "counts"?** They're taken to be hits out of trials, such as returns out of sales, so a
   rate is from 0 to 1. Events per unit of exposure, such as accidents per mile, aren't a kind of
   their own.

@@ -108,6 +108,22 @@ of them small. The last two columns are the shops' estimated strength divided by
 So pairs of rates are pulled too hard. Fewer nodes give a much rougher answer: with the rates of 20
 shops, it's out by more than a factor of two in a quarter to a half of the draws.
 
+**Above the leaves, an estimated strength includes the differences further down.** A region's rate is
+that of the shops it has, so regions of a few unlike shops really do differ, even if nothing about
+the regions themselves does. The strength matches that whole difference, for averages too, so don't
+read it as the effect of being in a region. With 200 regions of six shops each:
+
+| Regions drawn at | Shops drawn at | Regions' estimated strength, about |
+|-|-|-|
+| 200 | infinity (all alike) | 200 |
+| 200 | 40 | 60 |
+| infinity (all alike) | 40 | 90 |
+
+That weaker pull estimates the regions' own rates better than the strengths they were drawn at do.
+But a small shop takes on more of its neighbors' quirks, so in the last two rows the shops' squared
+error is about 8% and 30% higher. It's still under a fifth of their observed rates' error. If you
+know how much regions differ in themselves and only rank shops, supply the regions' strength.
+
 ## When a tiny shop still comes first
 
 Start from the estimate of the shop's nearest ancestor that has other data too. The shop's `n`
@@ -143,6 +159,6 @@ These hold for both kinds of evidence, whatever the strengths, on every call tha
 - That less data never means a weaker pull, and that one return in two sales doesn't top a ranking
   of ordinary shops.
 - Estimated strengths, on simulated data whose true strength is known, with 100 draws for each row of
-  the table.
+  the first table, and 21 for each of the second.
 - That extreme counts, values and depths don't cause a panic. Indexes and ranges are also checked at
   run time, so a negative strength panics. Test one from outside with `Strength.of(number)`.

@@ -15,7 +15,7 @@ fn draw_counts(edit rng: Rng, mean: F64, strength: F64, trials: Int) -> Counts {
 }
 
 // Sizes are spread evenly on a log scale, so most shops are small.
-pub fn draw_size(edit rng: Rng, largest: F64) -> Int {
+fn draw_size(edit rng: Rng, largest: F64) -> Int {
   largest.pow(rng.float()).to_int() else panic("it's at most `largest`")
 }
 
@@ -53,6 +53,80 @@ pub fn drawn_averages(
   }
 
   (tree, truths)
+}
+
+// A tree, and the true values of its regions and shops. A region's is that of its shops, weighted
+// by their sizes.
+pub data World<E: Evidence> { tree: Tree<E>, regions: List<F64>, shops: List<F64> }
+
+// 200 regions of six shops each. `around` draws a true value with a strength, and `observe` draws
+// some observations of one.
+fn drawn_world<E: Evidence, F>(
+  seed: Int,
+  strengths: [F64; 2],
+  around: fn(edit Rng, F64, F64) -> F64,
+  observe: fn(edit Rng, F64, Int) -> E fails F,
+) -> World<E> {
+  var rng = random.new(seed), world = World { tree: Tree<E>.new(), regions: [], shops: [] }
+  for region in 0..200 {
+    center = around(edit rng, 0.2, strengths[0])
+    var sum = 0.0, count = 0
+    for shop in 0..6 {
+      truth = around(edit rng, center, strengths[1])
+      size = draw_size(edit rng, 1000.0)
+      world.tree.add(["{region}", "{shop}"], observe(edit rng, truth, size))
+      world.shops.push(truth)
+      sum += truth * F64(size)
+      count += size
+    }
+
+    world.regions.push(sum / F64(count))
+  }
+
+  world
+}
+
+// The whole country's rate is 0.2.
+pub fn world_of_rates(seed: Int, strengths: [F64; 2]) -> World<Counts> {
+  drawn_world(seed, strengths, draw_beta, (edit rng, rate, trials) => {
+    var hits = 0
+    for _ in 0..trials {
+      if rng.chance(rate) { hits += 1 }
+    }
+
+    Counts(hits, trials)
+  })
+}
+
+// The whole country's average is 0.2, and a measurement's variance is 1.
+pub fn world_of_averages(seed: Int, strengths: [F64; 2]) -> World<Measurements> {
+  drawn_world(seed, strengths, draw_normal, (edit rng, mean, count) => {
+    Measurements(List.filled_by(count, _ => mean + rng.normal()))
+  })
+}
+
+fn draw_normal(edit rng: Rng, mean: F64, strength: F64) -> F64 {
+  mean + rng.normal() / strength.sqrt()
+}
+
+fn draw_beta(edit rng: Rng, mean: F64, strength: F64) -> F64 {
+  if strength == F64.infinity() { return mean }
+  hits = draw_gamma(edit rng, mean * strength)
+  hits / (hits + draw_gamma(edit rng, (1.0 - mean) * strength))
+}
+
+// Marsaglia and Tsang's method.
+fn draw_gamma(edit rng: Rng, shape: F64) -> F64 {
+  require shape >= 1.0
+
+  scale = shape - 1.0 / 3.0
+  loop {
+    normal = rng.normal()
+    cube = (1.0 + normal / (9.0 * scale).sqrt()).powi(3)
+    if cube > 0.0 and rng.float().ln() < normal * normal / 2.0 + scale * (1.0 - cube + cube.ln()) {
+      return scale * cube
+    }
+  }
 }
 
 // `truths` has a value for each node at the level, in the order that they were added.
