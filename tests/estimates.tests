@@ -71,3 +71,24 @@ test "any tree's estimates keep the rules" (rows: List<Row>, pulls: [Pull; 3]) {
     }
   }
 }
+
+test "estimates don't change when more is added to their tree" {
+  var tree = shops()
+  estimates = tree.estimate([:fixed(24.0), :fixed(6.0)])
+  tree.add(["North", "Whitby"], Counts(8, 8))
+  tree.add(["North", "York"], Counts(0, 8))
+  whitby = try estimates.get(["North", "Whitby"])
+  expect whitby.evidence() == Counts(1, 2) and whitby.value() == 0.25 * 0.5 + 0.75 * 0.1875
+  expect estimates.get(["North", "York"]) is none
+}
+
+test "names are compared exactly, and may be empty or contain a slash" {
+  paths: List<List<Text>> = [["a", "b"], ["a/b"], ["A", "b"], ["a", "b "], ["a", ""], ["", "a"]]
+  var tree = Tree<Counts>.new()
+  for hits, path in paths { tree.add(path, Counts(hits, 10)) }
+  estimates = tree.estimate()
+  for hits, path in paths {
+    leaf = try estimates.get(path)
+    expect leaf.path() == path and leaf.evidence() == Counts(hits, 10)
+  }
+}

@@ -17,7 +17,8 @@ data CountsRow { path: Path, hits: u16, misses: u16 }
 data ValuesRow { path: Path, values: List<i16> }
 
 // A tree and a model that were given the same rows. No observation is further from 0 than `scale`.
-type Twins<E: Evidence> { tree: Tree<E>, model: Model, scale: F64 }
+// The tree's observations are the model's, multiplied by `unit`.
+type Twins<E: Evidence> { tree: Tree<E>, model: Model, scale: F64, unit: F64 = 1.0 }
 
 fn Twins.add(edit self, row: Row, evidence: E) {
   if @model.add(row) {
@@ -41,12 +42,12 @@ fn rates(rows: [CountsRow]) -> Twins<Counts> {
   twins
 }
 
-fn averages(rows: [ValuesRow]) -> Twins<Measurements> {
-  var twins = Twins { tree: Tree<Measurements>.new(), model: Model(), scale: 32_768.0 }
-  twins.add(Row { path: ["always"], count: 2, sum: 3 }, Measurements([1.0, 2.0]))
+fn averages(rows: [ValuesRow], unit: F64) -> Twins<Measurements> {
+  var twins = Twins { tree: Tree<Measurements>.new(), model: Model(), scale: 32_768.0, unit }
+  twins.add(Row { path: ["always"], count: 2, sum: 3 }, Measurements([unit, 2.0 * unit]))
   for row in rows {
     sum = row.values.sum(value => Int(value))
-    evidence = Measurements(row.values.map(value => F64(value)))
+    evidence = Measurements(row.values.map(value => F64(value) * unit))
     twins.add(Row { path: row.path.names(), count: row.values.size, sum }, evidence)
   }
 
@@ -100,9 +101,9 @@ fn Twins.expect_place(self, node: Estimate<E>, path: [Text]) {
 fn Twins.expect_values(self, node: Estimate<E>, path: [Text], strengths: [F64]) {
   tolerance = 1e-14 * @scale
   expect node.evidence().count() == @model.count(path)
-  expect node.value().is_near(@model.estimate(path, strengths), tolerance)
+  expect (node.value() / @unit).is_near(@model.estimate(path, strengths), tolerance)
   if @model.observed(path) is some(observed) {
-    expect node.observed()?.is_near(observed, tolerance) == true
+    expect node.observed() is some(found) and (found / @unit).is_near(observed, tolerance)
   } else {
     expect node.observed() is none and node.value() == node.parent()?.value()
   }
@@ -126,7 +127,7 @@ fn Twins.expect_shares(self, node: Estimate<E>, path: [Text], strengths: [F64]) 
     }
   }
 
-  expect rebuilt.is_near(node.value(), tolerance * @scale)
+  expect rebuilt.is_near(node.value(), tolerance * @scale * @unit)
 }
 
 // This goes by the package's estimates, since the model rounds differently and could split a tie.
@@ -142,5 +143,10 @@ test "a tree of rates agrees with the model" (rows: List<CountsRow>, choices: [C
 }
 
 test "a tree of averages agrees with the model" (rows: List<ValuesRow>, choices: [Choice; 3]) {
-  averages(rows).expect_agreement(choices)
+  averages(rows, 1.0).expect_agreement(choices)
+}
+
+// The proof of the formula says little about values that are this large or this small.
+test "so does a tree of huge or tiny averages" (rows: List<ValuesRow>, choices: [Choice; 3]) {
+  averages(rows, 2.0.powi(each(310, -400))).expect_agreement(choices)
 }
