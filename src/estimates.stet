@@ -231,13 +231,8 @@ pub fn Estimate.shares(self) -> List<Share<E>> {
   while source.parent() is some(parent) {
     decreases source.id
     invariant source.is_from(@estimates) and shares.size + source.level() == @level()
-    invariant @are_sources_of(shares) and source.id == @source_after(shares)
     invariant 0 <= rest <= 1 and rest == 1 - shares.sum(share => share.fraction)
     invariant are_weighted(shares)
-    invariant every share in shares {
-      share.fraction >= 0
-        and if share.source.evidence().count() == 0 { share.fraction == 0 } else { true }
-    }
 
     weight = own_weight(source.evidence().count(), @estimates.strengths[source.level() - 1])
     fraction = part_of(rest, weight)

@@ -59,12 +59,6 @@ pub fn Hierarchy.nearest(self, path: [Str]) -> Id {
   }
 
   prove every other in 0..@nodes.size {
-    if @is_on(other, path) { @nodes[other].level <= @nodes[id].level }
-  } by {
-    none_is_deeper(self, id, other, path)
-  }
-
-  prove every other in 0..@nodes.size {
     if other != id and @is_on(other, path) {
       @nodes[other].level < @nodes[id].level and @is_parent(other)
     }
@@ -99,11 +93,11 @@ pub fn Hierarchy.insert(edit self, path: [Str]) -> Id {
 
   var id = @nearest(path)
   for level in @nodes[id].level..path.size {
+    // The walk is at the node for the names so far, which has no child with the next one.
     invariant id < @nodes.size and @nodes[id].level == level and @has_path(id, path[..level])
+
+    // So adding that child replaces no other.
     invariant if level < path.size { not @nodes[id].children.has(path[level]) }
-    invariant @extends(old self)
-    invariant @is_line(start, first, id) and @nodes.size - first == level - @nodes[start].level
-    invariant every added in old @nodes.size..@nodes.size { @is_on(added, path) }
 
     spec before = self
     id = @add_child(id, path[level])

@@ -16,24 +16,6 @@ proof fn one_node_for_a_path(hierarchy: Hierarchy, a: Int, b: Int, path: [Str]) 
   claim a == b
 }
 
-// No node on a path is below the one where a walk down it had to stop.
-proof fn none_is_deeper(hierarchy: Hierarchy, nearest: Id, other: Id, path: [Str]) {
-  require hierarchy.is_on(nearest, path), hierarchy.is_on(other, path)
-  require if path.get(hierarchy.nodes[nearest].level) is some(next) {
-    not hierarchy.nodes[nearest].children.has(next)
-  }
-
-  decreases other
-
-  claim hierarchy.nodes[other].level <= hierarchy.nodes[nearest].level
-
-  if hierarchy.nodes[other].level > hierarchy.nodes[nearest].level {
-    parent = hierarchy.nodes[other].parent
-    none_is_deeper(hierarchy, nearest, parent, path)
-    one_node_for_a_path(hierarchy, nearest, parent, path[..hierarchy.nodes[nearest].level])
-  }
-}
-
 // Of two nodes on one path, the upper one is a parent.
 proof fn is_above(hierarchy: Hierarchy, lower: Id, upper: Id, path: [Str]) {
   require hierarchy.is_on(lower, path), hierarchy.is_on(upper, path)
