@@ -1,8 +1,8 @@
 # Notes
 
 ## Open questions about the spec
-- **Should a shop with two sales and one return never be ranked the worst?** It still can be: if a
-  supplied strength is weak, if it's alone in its branch for several levels, or if it's in the worst
+- **Should a shop with two sales and one return never be ranked the worst?** It still can be: if the
+  strength is weak, if it's alone in its branch for several levels, or if it's in the worst
   region. README.md has the cases. Ruling them out would take another formula, or a ranking by
   something other than the estimates.
 - **What is a region's true rate?** It's taken to be that of the shops it has, and not of a wider
@@ -22,10 +22,10 @@
 2. A node with no data gets exactly its parent's estimate.
 3. Pooled counts add up exactly. Nothing is lost or counted twice on the way up.
 4. The shares behind an estimate sum to one, none is negative, and they do make up that estimate.
-5. At one level, less data never means a weaker pull. So a node never gets further out than a sibling
-   with at least as much data and an observed value that's at least as far out. A shop with two sales
-   and one return is ranked the worst just when its reach, as README.md defines it, takes it past
-   every other shop.
+5. At one level, less data never means a weaker pull. So a node never gets further out than a
+   sibling with at least as much data and an observed value that's at least as far out on the same
+   side. A shop with two sales and one return is ranked the worst just when its reach, as README.md
+   defines it, takes it past every other shop.
 6. Data that's refused leaves the tree as it was.
 
 ## Other rules

@@ -2,8 +2,8 @@
 
 Estimates a rate or an average for every node of a hierarchy, by blending the node's own evidence
 with its ancestors', so that tiny groups stop topping the rankings. A shop with two sales and one
-return is pulled toward its region's rate, and so is [seldom](#when-a-tiny-shop-still-comes-first)
-the worst in the country.
+return is pulled toward its region's rate, and is no longer the worst in the country,
+[except in some cases](#when-a-tiny-shop-still-comes-first).
 
 Add it to your project with `stet add PATH_TO_THIS_FOLDER stats/steady`, and then:
 
@@ -108,10 +108,10 @@ of them small. The last two columns are the shops' estimated strength divided by
 So pairs of rates are pulled too hard. Fewer nodes give a much rougher answer: with the rates of 20
 shops, it's out by more than a factor of two in a quarter to a half of the draws.
 
-**Above the leaves, an estimated strength includes the differences further down.** A region's rate is
-that of the shops it has, so regions of a few unlike shops really do differ, even if nothing about
-the regions themselves does. The strength matches that whole difference, for averages too, so don't
-read it as the effect of being in a region. With 200 regions of six shops each:
+**Above the leaves, an estimated strength includes the differences further down.** A region's rate
+is that of the shops it has, so regions of a few unlike shops really do differ, even if nothing
+about the regions themselves does. The strength matches that whole difference, for averages too, so
+don't read it as the effect of being in a region. With 200 regions of six shops each:
 
 | Regions drawn at | Shops drawn at | Regions' estimated strength, about |
 |-|-|-|
@@ -132,33 +132,66 @@ observations move it from there toward its own observed value, by this part of t
     reach = 1 - the product of strength / (n + strength), over each level below that ancestor
 
 **It's the worst just when that takes it past every other shop's estimate.** For one return in two
-sales, that can happen in three ways:
-- **A supplied strength is weak.** Beside shops with 50 and 90 returns in 1,000 sales, it's the worst
-  at a strength of 40, and not at 50.
-- **It's alone in its branch,** so the same two sales count at every level. If it's the only shop in
-  its district and its region, it's the worst of those three even at 140 for each level, and not at
-  150. With estimated strengths it isn't the worst there.
+sales, these are the usual causes:
+- **The strength is weak, for how little the other shops differ.** Beside shops with 50 and 90
+  returns in 1,000 sales, it's the worst at a strength of 40, and not at 50. If both have 50, it's
+  the worst even at a million.
+- **It's alone in its branch,** so the same two sales count at every level. Against the shops with
+  50 and 90, if it's the only shop in its district and its region, it's the worst even at 140 for
+  each level, and not at 150. With estimated strengths it isn't the worst there.
 - **It's in the worst region,** and no neighbor is plainly above that region's rate. This can happen
   with estimated strengths too.
 
 ## What's proved
 
-These hold for both kinds of evidence, whatever the strengths, on every call that returns:
+These hold for both kinds of evidence, on every call that returns.
+
+Adding:
+- Evidence lands at the one node that its path names, and no other node's own data changes. The only
+  new nodes are on that path.
+- An `add` is refused just when a node would have both data and children, or there would be more
+  observations than an Int can count. It then leaves the tree as it was.
+- Observations and hits add up exactly. Each node has its own and its children's, and the root has
+  all that were added.
+
+Estimates:
 - Each estimate lies between the node's observed value and its parent's estimate, even after
   rounding. The root's is its observed value.
 - A node with no data gets exactly its parent's estimate.
-- Observations and hits add up exactly. Each node has its own and its children's, and the root has
-  all that were added.
-- A result's shares sum to exactly one, and none is negative. They're decimals with 15 places.
-- An `add` that's refused leaves the tree as it was.
+- A supplied strength is the one that's used and reported for its level.
+- At one strength, less data never has more weight.
+- For strengths up to 1e50, and for infinity, the weight is the formula's to within 1e-15.
+- For values within ±1e50, which covers every rate, the estimate is the formula's for that weight.
+  The error is at most 1e-14 of the two blended values' combined size, plus 1e-50.
+- For those values, a node never gets further out than a sibling with at least as much data, whose
+  observed value is at least as far from their parent's estimate on the same side.
+
+Results:
+- `get` finds the node with that path if there is one, and `path` gives it back. `children` lists
+  just the nodes whose `parent` that is, once each, in the order that they were added.
+- A result's shares come from the node and then each ancestor, in order. They sum to exactly one,
+  none is negative, and a node with no data has none. Each but the root's is its source's weight of
+  what the earlier ones left, to within 2e-15. They're decimals with 15 places.
+- A ranking has each of its level's nodes once, in order of their estimates, then of their amount of
+  data, and then of when they were added.
 
 ## What's only tested
 
-- That a path leads to the right node, and which data is refused, against a plain list of rows.
-- The observed values, the formula above, and that the shares rebuild the estimate to within rounding.
-- That less data never means a weaker pull, and that one return in two sales doesn't top a ranking
-  of ordinary shops.
-- Estimated strengths, on simulated data whose true strength is known, with 100 draws for each row of
-  the first table, and 21 for each of the second.
-- That extreme counts, values and depths don't cause a panic. Indexes and ranges are also checked at
-  run time, so a negative strength panics. Test one from outside with `Strength.of(number)`.
+Generated trees of rates and of averages are compared with a plain model (tests/model.tests), which
+has only a list of rows and the formula above. That also covers these, which aren't proved:
+- The observed values: a rate's division, and a pooled average.
+- That the shares rebuild the estimate, to within rounding.
+- The formula beyond the limits of its proof, on huge and tiny averages.
+
+Other tests cover:
+- When a tiny shop comes first: the formula for its reach, and each example above.
+- Estimated strengths, on simulated data whose true strength is known, with 100 draws for each row
+  of the first table, and 21 for each of the second. Nothing is proved about which strength is
+  chosen.
+- Standard deviations, which measurements are refused, and which reason a refused `add` gives.
+- That extreme counts, values and depths don't cause a panic.
+
+## What's checked at run time
+
+Indexes and ranges are, where they aren't proved, so a negative strength panics. Test one from
+outside with `Strength.of(number)`.

@@ -71,3 +71,9 @@ test "a tiny shop can be the worst by sharing the worst region with one large sh
   tree.add(["worst", "neighbor"], Counts(260, 1000))
   expect worst(tree.estimate(), 2) == "neighbor"
 }
+
+test "if no other shop stands out, only an infinite strength holds a tiny one back" {
+  tree = with_lone_shop(1, 50)
+  expect worst(tree.estimate([:fixed(each(50.0, 1e6))]), 1) == "tiny"
+  expect worst(tree.estimate([:fixed(F64.infinity())]), 1) == "a"
+}
