@@ -1,9 +1,8 @@
 // Generated trees of both kinds, compared with the plain model.
 
-import arrays
 import steady { Counts, Estimate, Estimates, Evidence, Measurements, Order, Pull, Tree }
 import ./model { Model, Row, parent_of }
-import ./samples { Name, for_each_level }
+import ./samples { Name }
 
 // Paths are short so that they often overlap, and most are long enough to leave room for others.
 data Path { region: Name, shop: Name?, rest: List<Name> } where rest.size <= 2
@@ -69,7 +68,7 @@ fn Twins.expect_agreement(self, choices: [Choice; 3]) {
   paths = @model.paths()
   expect @tree.depth() == paths.map(path => path.size).max()
 
-  pulls = for_each_level(arrays.map(choices, choice => choice.pull()), @tree.depth())
+  pulls = List.filled_by(@tree.depth(), level => choices[level % 3].pull())
   estimates = @tree.estimate(pulls)
   expect estimates.strengths.size == pulls.size
   for level, pull in pulls {
