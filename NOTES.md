@@ -35,6 +35,9 @@
 - Empty evidence is accepted at a node with children, since it adds nothing.
 - A tree holds as many observations as an Int can count, and refuses more.
 - A list of pulls that's too long or too short is refused, and an empty one estimates every level.
+- A family that can't show a difference has no say in its level's strength. For rates, that's an only
+  child, or siblings with no hits, no misses or one trial each. For averages it's an only child,
+  though its values still count toward how much values vary within a node.
 - Estimates don't change when more is added to the tree that they came from.
 - The order in which measurements are added can change the last digits of an average.
 - Estimating a strength squares the differences between measurements, so it can't see those under

@@ -38,6 +38,14 @@ pub Counts is Evidence {
     Counts { hits: @hits + other.hits, trials: @trials + other.trials }
   }
 
+  // Single trials can't, since each is all hits or all misses whatever its true rate is.
+  fn can_show_a_difference(siblings: [Counts]) -> Bool {
+    siblings.size > 1
+      and siblings.any(it => it.hits > 0)
+      and siblings.any(it => it.hits < it.trials)
+      and siblings.any(it => it.trials > 1)
+  }
+
   fn log_likelihood(families: [List<Counts>], strength: F64) -> F64 {
     math.sum_of(families, siblings => family_log_likelihood(siblings, strength))
   }
@@ -47,9 +55,7 @@ pub Counts is Evidence {
 // would be cheaper, but if hits are rare, it takes one hit in two trials for a huge difference, and
 // weakens the pull on just the nodes that need it.
 fn family_log_likelihood(siblings: [Counts], strength: F64) -> F64 {
-  // Such a family would look the same at any strength.
-  if siblings.size < 2 or siblings.all(it => it.hits == 0) { return 0.0 }
-  if siblings.all(it => it.hits == it.trials) { return 0.0 }
+  if not Counts.can_show_a_difference(siblings) { return 0.0 }
 
   // The distribution's mean is the siblings' average rate, weighted by how well each is known.
   var hits = 0.0, misses = 0.0

@@ -26,6 +26,10 @@ pub trait Evidence: Plain + Copy {
     claim result.count() == @count() + other.count()
     claim result.hit_count() == @hit_count() + other.hit_count()
 
+  // Whether a family could tell a weak pull from a strong one. It has one parent's children that
+  // have data.
+  can_show_a_difference(siblings: [Self]) -> Bool
+
   // How well a strength explains the differences between siblings. Only its changes from one
   // strength to another mean anything. Each family has one parent's children that have data, and
   // the strength is finite and above zero.

@@ -1,18 +1,18 @@
 // Estimates a level's strength from how much its siblings differ.
 
 import ./blending { Strength }
-import ./evidence { Evidence }
+import ./evidence { Count, Evidence }
 
 // At this strength, even one observation gets all but a trillionth of the weight.
 const weakest = 1e-12
 
-// A strength that's this many times the largest count leaves no node more than 0.1% of its weight.
+// A strength that's this many times a node's count leaves it no more than 0.1% of its weight.
 const as_good_as_infinite = 1000.0
 
 // Each family has one parent's children that have data. The result is infinite if the siblings
 // differ by no more than chance would explain.
 pub fn best_strength<E: Evidence>(families: [List<E>]) -> Strength {
-  counts = families.flat_map(siblings => siblings.map(sibling => sibling.count())).sorted()
+  counts = compared_counts(families).sorted()
   largest = counts.last() else return F64.infinity()
   median = F64(counts[counts.size / 2])
 
@@ -23,6 +23,17 @@ pub fn best_strength<E: Evidence>(families: [List<E>]) -> Strength {
   })
 
   best else F64.infinity()
+}
+
+// Returns the count of each node that can be compared with its siblings. The size of any other says
+// nothing about the strength.
+fn compared_counts<E: Evidence>(families: [List<E>]) -> List<Count> {
+  var counts = List<Count>()
+  for siblings in families {
+    if E.can_show_a_difference(siblings) { counts.append(siblings.map(sibling => sibling.count())) }
+  }
+
+  counts
 }
 
 // Returns where `score` is highest, to within 0.1%, or none if it's still rising at `high`. It may
