@@ -39,6 +39,7 @@
   child, or siblings with no hits, no misses or one trial each. For averages it's an only child,
   though its values still count toward how much values vary within a node.
 - Estimates don't change when more is added to the tree that they came from.
-- The order in which measurements are added can change the last digits of an average.
+- The order in which measurements are added can change the last digit of an average. Sums keep about
+  30 digits, so it can only change more where values cancel to under about 1e-15 of their size.
 - Estimating a strength squares the differences between measurements, so it can't see those under
   about 1e-150.

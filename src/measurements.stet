@@ -1,12 +1,15 @@
 // Evidence for an average.
 
-import ./blending { blend, own_weight }
 import ./evidence { Count, Evidence, Value }
+import ./wide_sum { WideSum }
 
 // A summary of some measured values, such as delivery times. It takes the same room for any number.
 pub type Measurements {
   pub readonly count: Count,
   mean: Value,
+  // A merged mean comes from this. Moving the mean a step for each value would lose the steps that
+  // are smaller than its rounding.
+  sum: WideSum,
   // The sum of squared distances from the mean. A plain sum of squares would lose the spread of
   // values that are far from zero.
   squares: F64,
@@ -46,10 +49,13 @@ pub fn Measurements.from_summary(count: Int, mean: F64, standard_deviation: F64)
   // Fewer than two values have no deviation, and no values have no mean, so those may be NaN.
   if count == 0 { return Measurements.empty() }
   value = Value.of(mean) else fail :value(mean)
-  if count == 1 { return Measurements { count, mean: value, squares: 0.0 } }
+  sum = WideSum(count, value)
+  if count == 1 {
+    return Measurements { count, mean: value, sum, squares: 0.0 }
+  }
 
   if not 0.0 <= standard_deviation <= 1e100 { fail :standard_deviation(standard_deviation) }
-  Measurements { count, mean: value, squares: standard_deviation.powi(2) * F64(count - 1) }
+  Measurements { count, mean: value, sum, squares: standard_deviation.powi(2) * F64(count - 1) }
 }
 
 // The sample standard deviation, or none if there are fewer than two values.
@@ -58,7 +64,9 @@ pub fn Measurements.standard_deviation(self) -> F64? {
 }
 
 pub Measurements is Evidence {
-  fn empty() -> Measurements { Measurements { count: 0, mean: 0.0, squares: 0.0 } }
+  fn empty() -> Measurements {
+    Measurements { count: 0, mean: 0.0, sum: WideSum(0, 0.0), squares: 0.0 }
+  }
 
   fn count(self) -> Count { @count }
 
@@ -69,12 +77,19 @@ pub Measurements is Evidence {
   }
 
   fn merged(self, other: Measurements) -> Measurements {
-    weight = own_weight(other.count, F64(@count))
+    if other.count == 0 { return self }
+    if @count == 0 { return other }
+
+    count = @count + other.count
+    sum = @sum.plus(other.sum)
     distance = other.mean - @mean
+    portion = F64(other.count) / F64(count)
     Measurements {
-      count: @count + other.count,
-      mean: blend(@mean, other.mean, weight),
-      squares: @squares + other.squares + distance * distance * F64(@count) * weight,
+      count,
+      // Rounding could otherwise give equal values a mean that's just beside them.
+      mean: (sum.rounded / F64(count)).clamp(min(@mean, other.mean), max(@mean, other.mean)),
+      sum,
+      squares: @squares + other.squares + distance * distance * F64(@count) * portion,
     }
   }
 
