@@ -97,3 +97,21 @@ test "a tree that's only a root has no strengths" {
   estimates = tree.estimate()
   expect estimates.strengths.is_empty() and estimates.root().value() == 0.25
 }
+
+// The large shops suit an infinite strength, but a weak one suits all the shops together better.
+test "small shops that plainly differ from large ones don't tie with them" {
+  var rates = Tree<Counts>.new(), averages = Tree<Measurements>.new()
+  for region in 0..10 {
+    rates.add(["{region}", "large"], Counts(448, 5000))
+    rates.add(["{region}", "small"], Counts(3, 10))
+
+    for shop in 0..4 {
+      averages.add(["{region}", "large {shop}"], Measurements.from_summary(5000, 0.0, 10.0))
+    }
+
+    averages.add(["{region}", "small"], Measurements.from_summary(10, -18.0, 10.0))
+  }
+
+  expect rates.estimate().strengths[1].is_near(17.0, 1.0)
+  expect averages.estimate().strengths[1].is_near(2.1, 0.1)
+}
