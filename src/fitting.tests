@@ -1,3 +1,4 @@
+import random { Rng }
 import ./counts { Counts }
 import ./measurements { Measurements }
 
@@ -38,4 +39,45 @@ test "a few tiny nodes that look unlike are still pulled" {
 test "nodes that are plainly unlike are hardly pulled" {
   expect best_strength([[Counts(0, 1000), Counts(1000, 1000), Counts(0, 1000)]]) < 1.0
   expect best_strength([[Measurements([1.0; 9]), Measurements([2.0; 9])]]) < 1e-11
+}
+
+// A few siblings, of which the smaller ones differ more. Their fit often has two peaks.
+fn drawn_family<E: Evidence, F>(edit rng: Rng, evidence: fn(Int, F64) -> E fails F) -> List<E> {
+  List.filled_by(rng.between(2, 6), _ => {
+    count = [2, 10, 100, 1000, 5000][rng.below(5)]
+    spread = if count < 500 { 2.0 } else { 1.0 }
+    evidence(count, spread * rng.normal() / F64(count).sqrt())
+  })
+}
+
+// Many such families make each peak sharper, which `copies` stands for.
+fn expect_best_found<E: Evidence>(family: List<E>, copies: F64) {
+  families = [family]
+  expect_highest(strength => copies * E.log_likelihood(families, strength) - 1.0 / strength)
+}
+
+// Compares the search with trying 20 points in every power of ten.
+fn expect_highest(score: fn(F64) -> F64) {
+  high = 5e6
+  found = score(highest_point(1e-3, high, score) else high)
+  for step in 0..190 {
+    expect found > score(high / 10.0.pow(F64(step) / 20.0)) - 0.01
+  }
+}
+
+test "no strength fits drawn siblings better than the one that's found" {
+  set_time_limit(120s)
+  copies = each(1.0, 30.0)
+  var rng = random.new(1)
+  for _ in 0..1000 {
+    averages =
+      drawn_family(edit rng, (count, error) => Measurements.from_summary(count, error, 1.0))
+    expect_best_found(averages, copies)
+
+    rates = drawn_family(edit rng, (count, error) => {
+      Counts((F64(count) * (0.2 + 0.4 * error)).round().to_int_clamped(0, count), count)
+    })
+
+    expect_best_found(rates, copies)
+  }
 }
