@@ -87,7 +87,7 @@ or if nothing can tell, as when each has one observation. They then tie, so supp
 need them apart. The normal model is swayed by wild outliers, so take logs of very skewed values.
 
 For a million leaves (bench/main.stet), building the tree and estimating it took about half a
-second, in about 500 MB. Estimating the strengths added 4 s for rates and 0.2 s for averages.
+second, in about 500 MB. Estimating the strengths added 8 s for rates and 0.5 s for averages.
 
 ## How good an estimated strength is
 

@@ -9,6 +9,9 @@ const weakest = 1e-12
 // A strength that's this many times a node's count leaves it no more than 0.1% of its weight.
 const as_good_as_infinite = 1000.0
 
+// The ratio between the strengths that are sampled. At 10, some real peaks fall between samples.
+const spacing = 3.0
+
 // Each family has one parent's children that have data. The result is infinite if the siblings
 // differ by no more than chance would explain.
 pub fn best_strength<E: Evidence>(families: [List<E>]) -> Strength {
@@ -36,19 +39,27 @@ fn compared_counts<E: Evidence>(families: [List<E>]) -> List<Count> {
   counts
 }
 
-// Returns where `score` is highest, to within 0.1%, or none if it's still rising at `high`. It may
-// have several peaks, so every power of ten is tried before the search narrows.
+// Returns where `score` is highest, to within 0.1%, or none if no peak beats its value at `high`.
+//
+// It may have several peaks, so it's sampled over the whole range. A sample can be well below the
+// peak beside it, so every peak is climbed before they're compared.
 fn highest_point(low: F64, high: F64, score: fn(F64) -> F64) -> F64? {
-  var best = high, best_score = score(high)
-  decades = (high / low).log10().ceil().to_int() else panic("the range is finite")
-  for power in 1..=decades {
-    point = high / 10.0.powi(power)
-    point_score = score(point)
-    if point_score > best_score { (best, best_score) = (point, point_score) }
+  steps = ((high / low).ln() / spacing.ln()).ceil().to_int() else panic("the range is finite")
+  points = List.filled_by(steps + 1, at => high / spacing.powi(at))
+  samples = points.map(score)
+
+  var best: F64? = none, best_score = samples[0]
+  for at in 1..=steps {
+    is_near_peak = samples[at] > samples[at - 1] and (at == steps or samples[at] >= samples[at + 1])
+    if not is_near_peak { continue }
+
+    (start, end) = ((points[at] / spacing).ln(), (points[at] * spacing).ln())
+    peak = golden_section(start, end, power => score(power.exp())).exp()
+    peak_score = score(peak)
+    if peak_score > best_score { (best, best_score) = (peak, peak_score) }
   }
 
-  if best == high { return none }
-  golden_section((best / 10.0).ln(), (best * 10.0).ln(), power => score(power.exp())).exp()
+  best
 }
 
 // Returns the peak of `score` between `start` and `end`, to within 1/10,000 of their distance.
