@@ -146,11 +146,18 @@ sales, these are the usual causes:
 
 These hold for both kinds of evidence, on every call that returns.
 
+Evidence:
+- Counts and measurements are refused just when they're out of range. Each measured value counts
+  once, and a summary keeps the count and the mean that it was given.
+- An observed rate is from 0 to 1, and two pooled averages give one that's between them.
+
 Adding:
 - Evidence lands at the one node that its path names, and no other node's own data changes. The only
   new nodes are on that path.
 - An `add` is refused just when a node would have both data and children, or there would be more
   observations than an Int can count. It then leaves the tree as it was.
+- `add_node` is refused just when adding empty evidence would be. Otherwise the node is there
+  afterward, and no node's count changes.
 - Observations and hits add up exactly. Each node has its own and its children's, and the root has
   all that were added.
 
@@ -179,7 +186,7 @@ Results:
 
 Generated trees of rates and of averages are compared with a plain model (tests/model.tests), which
 has only a list of rows and the formula above. That also covers these, which aren't proved:
-- The observed values: a rate's division, and a pooled average.
+- Just what the observed values are: a rate's division, and a pooled average.
 - That the shares rebuild the estimate, to within rounding.
 - The formula beyond the limits of its proof, on huge and tiny averages.
 
@@ -188,7 +195,10 @@ Other tests cover:
 - Estimated strengths, on simulated data whose true strength is known, with 100 draws for each row
   of the first table, and 21 for each of the second. Nothing is proved about which strength is
   chosen.
-- Standard deviations, which measurements are refused, and which reason a refused `add` gives.
+- That the search finds the strength that fits best, against a fine scan, and that families that
+  can't show a difference don't change it.
+- Pooled averages and standard deviations, against exact sums.
+- Which reason a refusal gives.
 - That extreme counts, values and depths don't cause a panic.
 
 ## What's checked at run time

@@ -31,6 +31,10 @@ pub proof fn small_averages_stay_behind(
   compare_blends(small, large)
 }
 
+pub proof fn a_rate_is_from_zero_to_one(counts: Counts) {
+  claim if counts.observed() is some(rate) { 0.0 <= rate <= 1.0 }
+}
+
 // An estimate lies between the node's observed value and its parent's estimate, and the root's is
 // its observed value.
 spec fn lies_between<E: Evidence>(node: Estimate<E>) -> Bool {
@@ -103,6 +107,7 @@ pub fn use_measurements(
 }
 
 fn use_every_call<E: Evidence>(edit tree: Tree<E>, path: [Str], evidence: E, pulls: [Pull]) {
+  tree.add_node(path)
   tree.add(path, evidence)
   estimates = tree.estimate(pulls)
   node = estimates.get(path) else return

@@ -31,8 +31,13 @@ InvalidMeasurements is Shown {
 }
 
 pub fn Measurements.new(values: [F64]) -> Measurements fails InvalidMeasurements {
+  claim succeeds == values.all(value => value.abs() <= 1e100)
+  claim if succeeds { result.count == values.size }
+
   var summary = Measurements.empty()
-  for value in values {
+  for at, value in values {
+    invariant summary.count == at
+
     summary = summary.merged(Measurements.from_summary(1, value, 0.0))
   }
 
@@ -42,7 +47,13 @@ pub fn Measurements.new(values: [F64]) -> Measurements fails InvalidMeasurements
 // For values that were already summarized, as by SQL's count, avg and stddev_samp.
 pub fn Measurements.from_summary(count: Int, mean: F64, standard_deviation: F64) -> Measurements
     fails InvalidMeasurements {
-  claim if succeeds { result.count == count }
+  claim succeeds
+    == (count >= 0
+      and (count < 1 or mean.abs() <= 1e100)
+      and (count < 2 or 0.0 <= standard_deviation <= 1e100))
+  claim if succeeds {
+    result.count == count and (count == 0 or result.observed() == mean)
+  }
 
   if count < 0 { fail :count(count) }
 
@@ -77,6 +88,8 @@ pub Measurements is Evidence {
   }
 
   fn merged(self, other: Measurements) -> Measurements {
+    claim is_between(result.observed(), @observed(), other.observed())
+
     if other.count == 0 { return self }
     if @count == 0 { return other }
 
@@ -131,4 +144,11 @@ fn log_of_growth(fixed: F64, added: F64) -> F64 {
   if added == 0.0 { return 0.0 }
   if fixed == 0.0 { return added.ln() }
   if added < fixed { (added / fixed).log1p() } else { (fixed + added).ln() - fixed.ln() }
+}
+
+// Whether a pooled average lies between those of its parts, or is that of the only one with values.
+spec fn is_between(pooled: F64?, a: F64?, b: F64?) -> Bool {
+  first = a else return pooled == b
+  second = b else return pooled == a
+  pooled is some(both) and (first <= both <= second or second <= both <= first)
 }

@@ -80,7 +80,13 @@ pub fn Tree.add(edit self, path: [Str], evidence: E) fails AddError {
 }
 
 // Makes sure that there's a node at `path`, so that it gets an estimate even if it has no data.
-pub fn Tree.add_node(edit self, path: [Str]) fails AddError { @add(path, E.empty()) }
+pub fn Tree.add_node(edit self, path: [Str]) fails AddError {
+  claim fails == (old self).refuses(path, E.empty())
+  claim if fails { identical(self, old self) } else { @hierarchy.find(path) is not none }
+  claim every id in 0..@added.size { @added[id].count() == (old self).own(id).count() }
+
+  @add(path, E.empty())
+}
 
 // The number of levels below the root.
 pub fn Tree.depth(self) -> Int { @hierarchy.depth }
