@@ -2,9 +2,11 @@
 
 ## Open questions about the spec
 - **Should a shop with two sales and one return never be ranked the worst?** It still can be: if the
-  strength is weak, if it's alone in its branch for several levels, or if it's in the worst
-  region. README.md has the cases. Ruling them out would take another formula, or a ranking by
-  something other than the estimates.
+  strength is weak, as an estimated one can be where returns are rare, if it's alone in its branch
+  for several levels, or if it's in the worst region. README.md has the cases. No other formula can
+  rule them all out: if its siblings have no returns, the spec's own rule puts its estimate at or
+  above theirs. It would take a ranking by something else, such as a lower bound on each estimate,
+  or one that leaves out nodes with too little data.
 - **What is a region's true rate?** It's taken to be that of the shops it has, and not of a wider
   population that they were drawn from. So an estimated strength above the leaves includes the
   differences between shops, and is weaker than the regions' own effect would give. That suits the
@@ -25,7 +27,7 @@
 5. At one level, less data never means a weaker pull. So a node never gets further out than a
    sibling with at least as much data and an observed value that's at least as far out on the same
    side. A shop with two sales and one return is ranked the worst just when its reach, as README.md
-   defines it, takes it past every other shop.
+   defines it, takes it past every other shop, or level with the worst and it wins the tie.
 6. Data that's refused leaves the tree as it was.
 
 ## Other rules

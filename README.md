@@ -131,11 +131,13 @@ observations move it from there toward its own observed value, by this part of t
 
     reach = 1 - the product of strength / (n + strength), over each level below that ancestor
 
-**It's the worst just when that takes it past every other shop's estimate.** For one return in two
-sales, these are the usual causes:
+**It's the worst just when that takes it past every other shop's estimate,** or level with the worst
+of them and it wins the tie. For one return in two sales, these are the usual causes:
 - **The strength is weak, for how little the other shops differ.** Beside shops with 50 and 90
   returns in 1,000 sales, it's the worst at a strength of 40, and not at 50. If both have 50, it's
   the worst even at a million.
+- **Returns are rare, and shops differ several times over.** The estimated strength is then weak
+  too. Beside shops with 1 and 50 returns in 1,000 sales, it's the worst.
 - **It's alone in its branch,** so the same two sales count at every level. Against the shops with
   50 and 90, if it's the only shop in its district and its region, it's the worst even at 140 for
   each level, and not at 150. With estimated strengths it isn't the worst there.

@@ -77,3 +77,18 @@ test "if no other shop stands out, only an infinite strength holds a tiny one ba
   expect worst(tree.estimate([:fixed(each(50.0, 1e6))]), 1) == "tiny"
   expect worst(tree.estimate([:fixed(F64.infinity())]), 1) == "a"
 }
+
+test "an estimated strength can be too weak to hold a tiny shop back, where returns are rare" {
+  var tree = Tree<Counts>.new()
+  tree.add(["a"], Counts(1, 1000))
+  tree.add(["b"], Counts(50, 1000))
+  tree.add(["tiny"], Counts(1, 2))
+  expect worst(tree.estimate(), 1) == "tiny"
+}
+
+test "a tiny shop can be the worst by a tie with a shop that has less data" {
+  var tree = with_lone_shop(2, 50)
+  tree.add_node(["I", "not open yet"])
+  shops = tree.estimate([:fixed(50.0), :fixed(F64.infinity())]).ranked(2, :highest_first)
+  expect shops[0].name() == "tiny" and shops[0].value() == shops[1].value()
+}
