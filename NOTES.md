@@ -3,17 +3,24 @@
 ## Open questions about the spec
 - **Should a shop with two sales and one return never be ranked the worst?** It still can be: if the
   strength is weak, as an estimated one can be where returns are rare, if it's alone in its branch
-  for several levels, or if it's in the worst region. README.md has the cases. No other formula can
-  rule them all out: if its siblings have no returns, the spec's own rule puts its estimate at or
-  above theirs. It would take a ranking by something else, such as a lower bound on each estimate,
-  or one that leaves out nodes with too little data.
+  for several levels, or if it's in the worst region. README.md has the cases. Another formula could
+  at best make it tie: if its siblings have no returns, the spec's own rule puts its estimate at or
+  above theirs. Ruling it out would take a ranking by something else, such as a lower bound on each
+  estimate, or one that leaves out nodes with too little data.
+- **Should an estimated strength for averages withstand outliers and repeated values?** It assumes
+  normal data. So one wild value in a tiny shop can remove a level's pull and put that shop first,
+  and a few equal ratings are taken to be exact. README.md has both cases. The alternative is a
+  model with heavy tails, or a least strength, which would also pull nodes that really are unlike.
+- **Is it acceptable that pairs of rates are pulled too hard?** Their estimated strength is 1.2 to 3
+  times the true one, which errs toward keeping tiny shops out of the rankings. The alternative is
+  to estimate each family's mean with help from the level above, and not from the pair alone.
 - **What is a region's true rate?** It's taken to be that of the shops it has, and not of a wider
   population that they were drawn from. So an estimated strength above the leaves includes the
   differences between shops, and is weaker than the regions' own effect would give. That suits the
   regions' estimates and costs the shops' a little. README.md has the figures.
 - **What are "counts"?** They're taken to be hits out of trials, such as returns out of sales, so a
   rate is from 0 to 1. Events per unit of exposure, such as accidents per mile, aren't a kind of
-  their own.
+  their own. Nor can callers add one, since `Evidence` needs a type that isn't exported.
 - **What is the root pulled toward?** Nothing. Its estimate is what was observed in the whole tree,
   so a tree with no data has no estimates.
 - **May a node with children have data of its own?** The spec puts data at the leaves, so it's
@@ -37,11 +44,11 @@
 - Empty evidence is accepted at a node with children, since it adds nothing.
 - A tree holds as many observations as an Int can count, and refuses more.
 - A list of pulls that's too long or too short is refused, and an empty one estimates every level.
-- A family that can't show a difference has no say in its level's strength. For rates, that's an only
-  child, or siblings with no hits, no misses or one trial each. For averages it's an only child,
-  though its values still count toward how much values vary within a node.
+- A family that can't show a difference has no say in its level's strength. For rates, that's an
+  only child, or siblings with no hits, no misses or one trial each. For averages it's an only
+  child, though its values still count toward how much values vary within a node.
 - Estimates don't change when more is added to the tree that they came from.
 - The order in which measurements are added can change the last digit of an average. Sums keep about
   30 digits, so it can only change more where values cancel to under about 1e-15 of their size.
-- Estimating a strength squares the differences between measurements, so it can't see those under
-  about 1e-150.
+- Estimated strengths and standard deviations square the differences between measurements, so they
+  lose those under about 1e-150. Such values look alike, and have a deviation of 0.

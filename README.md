@@ -84,7 +84,14 @@ An estimated strength is the one that best explains how much the level's sibling
 beta-binomial likelihood for rates and a normal one (REML) for averages. With little data, it leans
 toward a stronger pull. **It's infinite if siblings differ by no more than chance would explain,**
 or if nothing can tell, as when each has one observation. They then tie, so supply a strength if you
-need them apart. The normal model is swayed by wild outliers, so take logs of very skewed values.
+need them apart.
+
+For averages, the normal model can give far too weak a pull, so supply a strength in these cases:
+- **Wild outliers.** Ten shops each have 1,000 delivery times of about 31 ± 5 minutes, and a tiny
+  one has two. If its slower one is 100 minutes and not 45, the strength falls from 41 to 0.4, and
+  it's ranked the worst. Taking logs of skewed values helps too.
+- **Values that never vary within a node.** Three shops with two equal star ratings each are taken
+  to be measured exactly, and get no pull at all.
 
 For a million leaves (bench/main.stet), building the tree and estimating it took about half a
 second, in about 500 MB. Estimating the strengths added 8 s for rates and 0.5 s for averages.
@@ -92,7 +99,8 @@ second, in about 500 MB. Estimating the strengths added 8 s for rates and 0.5 s 
 ## How good an estimated strength is
 
 These are for 1,200 simulated shops, with 1 to 1,000 trials or 1 to 100 measurements each, and most
-of them small. The last two columns are the shops' estimated strength divided by the true one.
+of them small. The regions' rates are from 5% to 45%. The last two columns are the shops' estimated
+strength divided by the true one.
 
 | Data | Families | True strength | Median | At least 9 draws in 10 |
 |-|-|-|-|-|
@@ -105,8 +113,9 @@ of them small. The last two columns are the shops' estimated strength divided by
 | Averages | 600 pairs | 0.5 | 1.0 | 0.85 to 1.2 |
 | Averages | 600 pairs | 20 | 1.0 | 0.7 to 1.6 |
 
-So pairs of rates are pulled too hard. Fewer nodes give a much rougher answer: with the rates of 20
-shops, it's out by more than a factor of two in a quarter to a half of the draws.
+So pairs of rates are pulled too hard, and about three times too hard at rates near 0.1% and a true
+strength of 200. Fewer nodes give a much rougher answer: with the rates of 20 shops, it's out by
+more than a factor of two in a quarter to a half of the draws.
 
 **Above the leaves, an estimated strength includes the differences further down.** A region's rate
 is that of the shops it has, so regions of a few unlike shops really do differ, even if nothing

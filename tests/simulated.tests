@@ -19,11 +19,18 @@ fn draw_size(edit rng: Rng, largest: F64) -> Int {
   largest.pow(rng.float()).to_int() else panic("it's at most `largest`")
 }
 
-// Shops whose rates were drawn around their region's with the given strength.
-pub fn drawn_rates(seed: Int, strength: F64, regions: Int, shops_in_each: Int) -> Tree<Counts> {
+// Shops whose rates were drawn around their region's with the given strength. A region's is from
+// 5% to 45%, divided by `rarity`.
+pub fn drawn_rates(
+  seed: Int,
+  strength: F64,
+  regions: Int,
+  shops_in_each: Int,
+  rarity: F64 = 1.0,
+) -> Tree<Counts> {
   var rng = random.new(seed), tree = Tree<Counts>.new()
   for region in 0..regions {
-    mean = 0.05 + 0.4 * rng.float()
+    mean = (0.05 + 0.4 * rng.float()) / rarity
     for shop in 0..shops_in_each {
       trials = draw_size(edit rng, 1000.0)
       tree.add(["{region}", "{shop}"], draw_counts(edit rng, mean, strength, trials))

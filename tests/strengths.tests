@@ -115,3 +115,39 @@ test "small shops that plainly differ from large ones don't tie with them" {
   expect rates.estimate().strengths[1].is_near(17.0, 1.0)
   expect averages.estimate().strengths[1].is_near(2.1, 0.1)
 }
+
+test "pairs of rare rates are pulled about three times too hard" {
+  ratios = List.filled_by(21, seed => {
+    drawn_rates(seed, 200.0, 600, 2, rarity: 250.0).estimate(shops_only).strengths[1] / 200.0
+  })
+
+  expect median(ratios).is_near(3.0, 0.5)
+}
+
+test "one wild measurement in a tiny shop takes away nearly all of its level's pull" {
+  (slowest, strength, worst) = each((45.0, 41.0, "2"), (100.0, 0.4, "tiny"))
+  var tree = Tree<Measurements>.new()
+  for shop in 0..10 {
+    tree.add(["{shop}"], Measurements.from_summary(1000, 30.0 + F64(shop % 3), 5.0))
+  }
+
+  tree.add(["tiny"], Measurements([30.0, slowest]))
+  estimates = tree.estimate()
+  expect estimates.strengths[0].is_near(strength, 0.05 * strength)
+  expect estimates.ranked(1, :highest_first)[0].name() == worst
+}
+
+test "a few ratings that never vary within a shop get no pull" {
+  var tree = Tree<Measurements>.new()
+  for stars in [1.0, 4.0, 5.0] { tree.add(["{stars}"], Measurements([stars, stars])) }
+  expect tree.estimate().strengths[0] < 1e-11
+}
+
+test "measurements that are too close for their differences to be squared look alike" {
+  var tree = Tree<Measurements>.new()
+  tree.add(["a"], Measurements([1e-170, 2e-170]))
+  tree.add(["b"], Measurements([8e-170, 9e-170]))
+  estimates = tree.estimate()
+  expect estimates.strengths[0] == F64.infinity()
+  expect estimates.root().evidence().standard_deviation() == 0.0
+}
