@@ -27,10 +27,10 @@ fn main() {
 
 That prints:
 
-    Brighton 0.119, own share 0.64
-    York 0.068, own share 0.50
+    Brighton 0.119, own share 0.69
+    York 0.069, own share 0.56
     Whitby 0.063, own share 0.00
-    Leeds 0.058, own share 0.69
+    Leeds 0.057, own share 0.73
 
 demo/main.stet is a longer example, which prints:
 
@@ -158,8 +158,8 @@ of them and it wins the tie. For one return in two sales, these are the usual ca
 These hold for both kinds of evidence, on every call that returns.
 
 Evidence:
-- Counts and measurements are refused just when they're out of range. Each measured value counts
-  once, and a summary keeps the count and the mean that it was given.
+- Counts and measurements are refused just when they're out of range. A list's count is its size,
+  and a summary keeps the count and the mean that it was given.
 - An observed rate is from 0 to 1, and two pooled averages give one that's between them.
 
 Adding:

@@ -60,3 +60,24 @@ test "nor is it when it's the only shop in its region" {
   tree.add(["islands", "tiny"], Counts(1, 2))
   expect names(tree.estimate(), 2, :highest_first)[0] == "shop 11"
 }
+
+test "README.md's first example prints what it says" {
+  var tree = Tree<Counts>.new()
+  tree.add(["North", "Leeds"], Counts(228, 4100))
+  tree.add(["North", "York"], Counts(141, 1900))
+  tree.add(["North", "Whitby"], Counts(1, 2))
+  tree.add(["South", "Brighton"], Counts(395, 3300))
+
+  estimates = tree.estimate()
+  lines = estimates.ranked(2, :highest_first).map(shop => {
+    own_share = F64(shop.shares()[0].fraction)
+    "{shop.name()} {shop.value().to_fixed(3)}, own share {own_share.to_fixed(2)}"
+  })
+
+  expect lines == [
+    "Brighton 0.119, own share 0.69",
+    "York 0.069, own share 0.56",
+    "Whitby 0.063, own share 0.00",
+    "Leeds 0.057, own share 0.73",
+  ]
+}
