@@ -1,7 +1,7 @@
 // This file is only here for its proofs, and the package's users can't import it. It states the
 // rules in terms of what they can call, for both kinds of evidence.
 
-import ./steady { Counts, Estimate, Evidence, Measurements, Pull, Tree }
+import ./steady { Counts, Estimate, Estimates, Evidence, Measurements, Order, Pull, Tree }
 import ./src/blending { is_blend_of, is_modest, is_weight_of, own_weight }
 
 pub proof fn rates_keep_the_rules(node: Estimate<Counts>) {
@@ -29,6 +29,20 @@ pub proof fn small_averages_stay_behind(
   claim stays_behind(small, large)
 
   compare_blends(small, large)
+}
+
+// Unless the caller asks for it, no ranking has a node with fewer than 5 observations, whatever the
+// other nodes and the strengths are.
+pub proof fn no_tiny_rate_is_ranked(estimates: Estimates<Counts>, level: Int, order: Order) {
+  claim every node in estimates.ranked(level, order) { node.evidence().trials >= 5 }
+}
+
+pub proof fn no_tiny_average_is_ranked(
+  estimates: Estimates<Measurements>,
+  level: Int,
+  order: Order,
+) {
+  claim every node in estimates.ranked(level, order) { node.evidence().count >= 5 }
 }
 
 pub proof fn a_rate_is_from_zero_to_one(counts: Counts) {
