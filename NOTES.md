@@ -1,12 +1,6 @@
 # Notes
 
 ## Open questions about the spec
-- **Should a shop with two sales and one return never be ranked the worst?** It still can be: if the
-  strength is weak, as an estimated one can be where returns are rare, if it's alone in its branch
-  for several levels, or if it's in the worst region. README.md has the cases. Another formula could
-  at best make it tie: if its siblings have no returns, the spec's own rule puts its estimate at or
-  above theirs. Ruling it out would take a ranking by something else, such as a lower bound on each
-  estimate, or one that leaves out nodes with too little data.
 - **Should an estimated strength for averages withstand outliers and repeated values?** It assumes
   normal data. So one wild value in a tiny shop can remove a level's pull and put that shop first,
   and a few equal ratings are taken to be exact. README.md has both cases. The alternative is a
@@ -33,13 +27,15 @@
 4. The shares behind an estimate sum to one, none is negative, and they do make up that estimate.
 5. At one level, less data never means a weaker pull. So a node never gets further out than a
    sibling with at least as much data and an observed value that's at least as far out on the same
-   side. A shop with two sales and one return is ranked the worst just when its reach, as README.md
-   defines it, takes it past every other shop, or level with the worst and it wins the tie.
+   side. A shop that's ranked is the worst just when its reach, as README.md defines it, takes it
+   past every other ranked shop, or level with the worst and it wins the tie.
 6. Data that's refused leaves the tree as it was.
+7. No ranking has a node with fewer observations than the least count, which is 5 unless the caller
+   gives another. So by default a shop with two sales is in no ranking, whatever the other shops and
+   the strengths are. The least count never changes an estimate.
 
 ## Other rules
 - In a ranking, a tie goes to the node with more data, and then to the one that was added first.
-  Nodes with no data are ranked too.
 - Names are compared exactly as they're spelled, and may be empty or contain a slash.
 - Empty evidence is accepted at a node with children, since it adds nothing.
 - A tree holds as many observations as an Int can count, and refuses more.

@@ -2,8 +2,8 @@
 
 Estimates a rate or an average for every node of a hierarchy, by blending the node's own evidence
 with its ancestors', so that tiny groups stop topping the rankings. A shop with two sales and one
-return is pulled toward its region's rate, and is no longer the worst in the country,
-[except in some cases](#when-a-tiny-shop-still-comes-first).
+return is pulled toward its region's rate, and rankings leave it out, as they do any node with fewer
+than 5 observations. [A shop with just enough data can still come first.](#when-a-tiny-shop-still-comes-first)
 
 Add it to your project with `stet add PATH_TO_THIS_FOLDER stats/steady`, and then:
 
@@ -29,18 +29,15 @@ That prints:
 
     Brighton 0.119, own share 0.69
     York 0.069, own share 0.56
-    Whitby 0.063, own share 0.00
     Leeds 0.057, own share 0.73
 
 demo/main.stet is a longer example, which prints:
 
     Shop            Returns  Sales  Observed  Estimate
     South/Brighton      395   3300     12.0%     11.9%
-    South/Hove            0      0         -     11.2%
     South/Rye             0      9      0.0%     11.0%
     South/Dover          70    800      8.8%      9.7%
     North/York          141   1900      7.4%      7.1%
-    North/Whitby          1      2     50.0%      6.1%
     North/Leeds         228   4100      5.6%      5.6%
     North/Hull           52   1150      4.5%      5.0%
 
@@ -65,7 +62,8 @@ node, and the root's is `[]`. The root is at level 0, and leaves may be at any l
 | `tree.estimate([:estimated, :fixed(50.0)])` | The same, with a choice for each level below the root. |
 | `estimates.strengths` | The strength that was used at each level below the root. |
 | `estimates.get(path)`, `root()`, `all()` | One node's result, or all of them. |
-| `estimates.ranked(level, :highest_first)` | A level's results in order. There's also `:lowest_first`. |
+| `estimates.ranked(level, :highest_first)` | A level's nodes that have at least 5 observations, in order. There's also `:lowest_first`. |
+| `estimates.ranked(level, order, least_count: 30)` | The same, with another least count. At 0, every node is ranked. |
 | `node.value()`, `observed()`, `evidence()` | The estimate, the raw value if there is one, and the pooled data. |
 | `node.shares()` | A `source` and a `fraction` for the node itself, and then for each ancestor. |
 | `node.name()`, `path()`, `level()`, `parent()`, `children()` | Where the node is. |
@@ -89,7 +87,8 @@ need them apart.
 For averages, the normal model can give far too weak a pull, so supply a strength in these cases:
 - **Wild outliers.** Ten shops each have 1,000 delivery times of about 31 ± 5 minutes, and a tiny
   one has two. If its slower one is 100 minutes and not 45, the strength falls from 41 to 0.4, and
-  it's ranked the worst. Taking logs of skewed values helps too.
+  it gets the worst estimate. Leaving it out of the ranking doesn't give the others their pull back.
+  Taking logs of skewed values helps too.
 - **Values that never vary within a node.** Three shops with two equal star ratings each are taken
   to be measured exactly, and get no pull at all.
 
@@ -134,6 +133,14 @@ error is about 8% and 30% higher. It's still under a fifth of their observed rat
 know how much regions differ in themselves and only rank shops, supply the regions' strength.
 
 ## When a tiny shop still comes first
+
+A ranking leaves out each node that has fewer observations at or under it than the least count,
+which is 5 unless you give another. Such a node still counts in its ancestors' data and in the
+strengths, and still has its estimate and shares.
+
+**A shop with just enough data can still come first.** At a strength of 10, one with 2 returns in 5
+sales is ranked above two with 50 in 1,000. Raise the least count if 5 is too few for your data. The
+rest of this section is about a shop that's ranked, and its examples have a least count of 0.
 
 Start from the estimate of the shop's nearest ancestor that has other data too. The shop's `n`
 observations move it from there toward its own observed value, by this part of the way:
@@ -190,8 +197,9 @@ Results:
 - A result's shares come from the node and then each ancestor, in order. They sum to exactly one,
   none is negative, and a node with no data has none. Each but the root's is its source's weight of
   what the earlier ones left, to within 2e-15. They're decimals with 15 places.
-- A ranking has each of its level's nodes once, in order of their estimates, then of their amount of
-  data, and then of when they were added.
+- A ranking has just those of its level's nodes that reach the least count, once each. They're in
+  order of their estimates, then of their amount of data, and then of when they were added.
+- Unless you give a least count, no ranking has a node with fewer than 5 observations.
 
 ## What's only tested
 
@@ -214,5 +222,5 @@ Other tests cover:
 
 ## What's checked at run time
 
-Indexes and ranges are, where they aren't proved, so a negative strength panics. Test one from
-outside with `Strength.of(number)`.
+Indexes and ranges are, where they aren't proved, so a negative strength or least count panics. Test
+one from outside with `Strength.of(number)` or `Count.of(number)`.

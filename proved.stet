@@ -1,7 +1,7 @@
 // This file is only here for its proofs, and the package's users can't import it. It states the
 // rules in terms of what they can call, for both kinds of evidence.
 
-import ./steady { Counts, Estimate, Estimates, Evidence, Measurements, Order, Pull, Tree }
+import ./steady { Count, Counts, Estimate, Estimates, Evidence, Measurements, Order, Pull, Tree }
 import ./src/blending { is_blend_of, is_modest, is_weight_of, own_weight }
 
 pub proof fn rates_keep_the_rules(node: Estimate<Counts>) {
@@ -107,8 +107,14 @@ proof fn compare_blends<E: Evidence>(small: Estimate<E>, large: Estimate<E>) {
 
 // A generic function's own claims are proved for the types that it's called with. These calls bring
 // in those about pooling, refusals, paths, shares and rankings.
-pub fn use_counts(edit tree: Tree<Counts>, path: [Str], counts: Counts, pulls: [Pull]) {
-  use_every_call(edit tree, path, counts, pulls)
+pub fn use_counts(
+  edit tree: Tree<Counts>,
+  path: [Str],
+  counts: Counts,
+  pulls: [Pull],
+  least_count: Count,
+) {
+  use_every_call(edit tree, path, counts, pulls, least_count)
 }
 
 pub fn use_measurements(
@@ -116,15 +122,22 @@ pub fn use_measurements(
   path: [Str],
   measurements: Measurements,
   pulls: [Pull],
+  least_count: Count,
 ) {
-  use_every_call(edit tree, path, measurements, pulls)
+  use_every_call(edit tree, path, measurements, pulls, least_count)
 }
 
-fn use_every_call<E: Evidence>(edit tree: Tree<E>, path: [Str], evidence: E, pulls: [Pull]) {
+fn use_every_call<E: Evidence>(
+  edit tree: Tree<E>,
+  path: [Str],
+  evidence: E,
+  pulls: [Pull],
+  least_count: Count,
+) {
   tree.add_node(path)
   tree.add(path, evidence)
   estimates = tree.estimate(pulls)
   node = estimates.get(path) else return
   _ = (node.path(), node.children(), node.shares())
-  _ = estimates.ranked(node.level(), :highest_first)
+  _ = estimates.ranked(node.level(), :highest_first, least_count)
 }

@@ -1,7 +1,7 @@
 // The estimates for a whole tree, and a view of one node's.
 
 import ./blending { Fraction, Strength, blend, is_blend_of, is_part_of, own_weight, part_of }
-import ./evidence { Evidence, Value }
+import ./evidence { Count, Evidence, Value }
 import ./hierarchy { Hierarchy, Id, is_rising, root }
 
 // The estimates for a tree as it was when they were made.
@@ -98,12 +98,23 @@ pub fn Estimates.all(self) -> List<Estimate<E>> {
 
 pub type Order = highest_first | lowest_first
 
-// Returns the nodes at a level, in order of their estimates. Of two that tie, the one with more
-// data comes first, and then the one that was added first.
-pub fn Estimates.ranked(self, level: Int, order: Order) -> List<Estimate<E>> {
-  claim every node in result { node.is_from(self) and node.level() == level }
+const default_least_count = 5
+
+// Returns the nodes at a level that have at least `least_count` observations, in order of their
+// estimates. Of two that tie, the one with more data comes first, and then the one that was added
+// first.
+pub fn Estimates.ranked(
+  self,
+  level: Int,
+  order: Order,
+  least_count: Count = default_least_count,
+) -> List<Estimate<E>> {
+  claim every node in result {
+    node.is_from(self) and node.level() == level and node.evidence().count() >= least_count
+  }
+
   claim every id, node in @hierarchy.nodes {
-    if node.level == level {
+    if node.level == level and @pooled[id].count() >= least_count {
       any listed in result { listed.id == id }
     }
   }
@@ -112,7 +123,8 @@ pub fn Estimates.ranked(self, level: Int, order: Order) -> List<Estimate<E>> {
     every earlier in 0..later { result[earlier].beats(result[later], order) }
   }
 
-  var nodes = @all().filter(node => node.level() == level)
+  var nodes =
+    @all().filter(node => node.level() == level and node.evidence().count() >= least_count)
   prove every later in 0..nodes.size {
     every earlier in 0..later { nodes[earlier].id < nodes[later].id }
   }

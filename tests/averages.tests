@@ -26,7 +26,8 @@ test "shops with the same ratings in another order tie, so the first that was ad
   tree.add(["first"], Measurements([1.0, 2.0, 5.0]))
   tree.add(["second"], Measurements([5.0, 2.0, 1.0]))
   tree.add(["third"], Measurements([1.0, 5.0, 2.0]))
-  ranking = tree.estimate([:fixed(0.0)]).ranked(1, each(:highest_first, :lowest_first))
+  ranking =
+    tree.estimate([:fixed(0.0)]).ranked(1, each(:highest_first, :lowest_first), least_count: 0)
   expect ranking.map(shop => shop.name()) == ["first", "second", "third"]
 }
 

@@ -86,7 +86,9 @@ fn Twins.expect_agreement(self, choices: [Choice; 3]) {
   }
 
   for level in -1..=@tree.depth() + 1 {
-    for order in Order.all { @expect_ranking(estimates, level, order) }
+    for least_count in @least_counts(level) {
+      for order in Order.all { @expect_ranking(estimates, level, order, least_count) }
+    }
   }
 }
 
@@ -129,12 +131,20 @@ fn Twins.expect_shares(self, node: Estimate<E>, path: [Text], strengths: [F64]) 
   expect rebuilt.is_near(node.value(), tolerance * @scale * @unit)
 }
 
+// One that ranks every node, one that the level's last node just meets, and one that it just
+// misses.
+fn Twins.least_counts(self, level: Int) -> List<Int> {
+  paths = @model.paths()
+  last = paths.last_where(path => path.size == level) else return [0]
+  [0, @model.count(last), @model.count(last) + 1]
+}
+
 // This goes by the package's estimates, since the model rounds differently and could split a tie.
-fn Twins.expect_ranking(self, estimates: Estimates<E>, level: Int, order: Order) {
-  paths = @model.paths().filter(path => path.size == level)
+fn Twins.expect_ranking(self, estimates: Estimates<E>, level: Int, order: Order, least_count: Int) {
+  paths = @model.with_enough_data(level, least_count)
   values = paths.map(path => estimates.get(path)?.value() else panic("the tree has lost {path}"))
   expected = @model.ranked(paths, values, is_highest_first: order == :highest_first)
-  expect estimates.ranked(level, order).map(node => node.path()) == expected
+  expect estimates.ranked(level, order, least_count).map(node => node.path()) == expected
 }
 
 test "a tree of rates agrees with the model" (rows: List<CountsRow>, choices: [Choice; 3]) {

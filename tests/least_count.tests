@@ -1,6 +1,6 @@
 // A ranking leaves out the nodes that have too little data.
 
-import steady { Counts, Estimate, Evidence, Order, Pull, Tree }
+import steady { Counts, Estimate, Evidence, Measurements, Order, Pull, Tree }
 import ./samples { Name, for_each_level }
 
 fn names<E: Evidence>(nodes: [Estimate<E>]) -> List<Text> { nodes.map(node => Text(node.name())) }
@@ -15,6 +15,40 @@ test "one return in two sales isn't ranked, even where its estimate is the highe
   expect (try estimates.get(["tiny"])).value().is_near(0.0808, 0.00005)
   expect names(estimates.ranked(1, :highest_first)) == ["b", "a"]
   expect names(estimates.ranked(1, :lowest_first)) == ["a", "b"]
+  expect names(estimates.ranked(1, :highest_first, least_count: 2)) == ["tiny", "b", "a"]
+}
+
+test "a shop with just enough data is ranked, and can still come first" {
+  var tree = Tree<Counts>.new()
+  tree.add(["a"], Counts(50, 1000))
+  tree.add(["b"], Counts(50, 1000))
+  tree.add(["four"], Counts(2, 4))
+  tree.add(["five"], Counts(2, 5))
+  tree.add(["none"], Counts(0, 0))
+
+  estimates = tree.estimate([:fixed(10.0)])
+  expect names(estimates.ranked(1, :highest_first)) == ["five", "a", "b"]
+  expect names(estimates.ranked(1, :highest_first, 0)) == ["four", "five", "none", "a", "b"]
+  expect estimates.ranked(1, :highest_first, 1001).is_empty()
+}
+
+test "a region is ranked by all the data under it, even if none of its shops is ranked" {
+  var tree = Tree<Counts>.new()
+  tree.add(["North", "x"], Counts(1, 3))
+  tree.add(["North", "y"], Counts(0, 3))
+  tree.add(["South", "z"], Counts(2, 4))
+
+  estimates = tree.estimate()
+  expect names(estimates.ranked(1, :highest_first)) == ["North"]
+  expect estimates.ranked(2, :highest_first).is_empty()
+}
+
+test "an average needs as many measurements as a rate needs trials" {
+  var tree = Tree<Measurements>.new()
+  tree.add(["four"], Measurements([1.0, 2.0, 3.0, 4.0]))
+  tree.add(["five"], Measurements.from_summary(5, 9.0, 1.0))
+  tree.add_node(["none"])
+  expect names(tree.estimate().ranked(1, each(Order.all))) == ["five"]
 }
 
 // Sizes are small, so that shops and regions often fall on each side of 5.

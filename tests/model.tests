@@ -68,6 +68,11 @@ pub fn Model.share(self, path: [Text], level: Int, strengths: [F64]) -> F64 {
   share
 }
 
+// The paths at a level that have enough data to be ranked, in the order that they were added.
+pub fn Model.with_enough_data(self, level: Int, least_count: Int) -> List<List<Text>> {
+  @paths().filter(path => path.size == level and @count(path) >= least_count)
+}
+
 // Puts each path after all those that beat it. They're given in the order that they were added.
 pub fn Model.ranked(
   self,

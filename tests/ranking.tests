@@ -1,8 +1,9 @@
 import steady { Counts, Estimates, Evidence, Measurements, Order, Tree }
 import ./samples { shops }
 
+// Every node is ranked here, however little data it has.
 fn names<E: Evidence>(estimates: Estimates<E>, level: Int, order: Order) -> List<Str> {
-  estimates.ranked(level, order).map(node => node.name())
+  estimates.ranked(level, order, least_count: 0).map(node => node.name())
 }
 
 test "a level is ranked by its estimates, and a tie goes to the node with more data" {
@@ -77,7 +78,6 @@ test "README.md's first example prints what it says" {
   expect lines == [
     "Brighton 0.119, own share 0.69",
     "York 0.069, own share 0.56",
-    "Whitby 0.063, own share 0.00",
     "Leeds 0.057, own share 0.73",
   ]
 }

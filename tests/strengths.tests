@@ -134,7 +134,7 @@ test "one wild measurement in a tiny shop takes away nearly all of its level's p
   tree.add(["tiny"], Measurements([30.0, slowest]))
   estimates = tree.estimate()
   expect estimates.strengths[0].is_near(strength, 0.05 * strength)
-  expect estimates.ranked(1, :highest_first)[0].name() == worst
+  expect estimates.ranked(1, :highest_first, least_count: 0)[0].name() == worst
 }
 
 test "a few ratings that never vary within a shop get no pull" {

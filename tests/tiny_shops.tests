@@ -1,9 +1,10 @@
-// Just when a shop with two sales and one return is ranked the worst, as README.md describes it.
+// Just when a shop with two sales and one return is ranked the worst, if the least count lets it be
+// ranked at all, as README.md describes it.
 
 import steady { Counts, Estimates, Tree }
 
 fn worst(estimates: Estimates<Counts>, level: Int) -> Str {
-  estimates.ranked(level, :highest_first)[0].name()
+  estimates.ranked(level, :highest_first, least_count: 0)[0].name()
 }
 
 // The tiny shop is the only one in its branch, which runs `depth` levels down from the root.
@@ -39,7 +40,7 @@ test "it's the worst just when its reach takes it past every other shop" {
       start = estimates.root().value()
       reached = start + (1.0 - kept) * (0.5 - start)
 
-      shops = estimates.ranked(depth, :highest_first)
+      shops = estimates.ranked(depth, :highest_first, least_count: 0)
       expect (try shops.first_where(shop => shop.name() == "tiny")).value().is_near(reached, 1e-15)
       is_past_all = shops.all(shop => shop.name() == "tiny" or shop.value() < reached)
       expect (shops[0].name() == "tiny") == is_past_all
@@ -89,6 +90,7 @@ test "an estimated strength can be too weak to hold a tiny shop back, where retu
 test "a tiny shop can be the worst by a tie with a shop that has less data" {
   var tree = with_lone_shop(2, 50)
   tree.add_node(["I", "not open yet"])
-  shops = tree.estimate([:fixed(50.0), :fixed(F64.infinity())]).ranked(2, :highest_first)
+  estimates = tree.estimate([:fixed(50.0), :fixed(F64.infinity())])
+  shops = estimates.ranked(2, :highest_first, least_count: 0)
   expect shops[0].name() == "tiny" and shops[0].value() == shops[1].value()
 }
