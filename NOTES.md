@@ -32,7 +32,9 @@
 6. Data that's refused leaves the tree as it was.
 7. No ranking has a node with fewer observations than the least count, which is 5 unless the caller
    gives another. So by default a shop with two sales is in no ranking, whatever the other shops and
-   the strengths are. The least count never changes an estimate.
+   the strengths are.
+8. At one least count, each node of a level is either ranked or listed as left out, exactly once.
+   The least count never changes an estimate.
 
 ## Other rules
 - In a ranking, a tie goes to the node with more data, and then to the one that was added first.

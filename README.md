@@ -41,6 +41,10 @@ demo/main.stet is a longer example, which prints:
     North/Leeds         228   4100      5.6%      5.6%
     North/Hull           52   1150      4.5%      5.0%
 
+    Too little data  Returns  Sales  Observed  Estimate
+    North/Whitby           1      2     50.0%      6.1%
+    South/Hove             0      0         -     11.2%
+
     Whitby's estimate of 6.1% comes from:
         0.4%  North/Whitby
        97.4%  North
@@ -64,6 +68,7 @@ node, and the root's is `[]`. The root is at level 0, and leaves may be at any l
 | `estimates.get(path)`, `root()`, `all()` | One node's result, or all of them. |
 | `estimates.ranked(level, :highest_first)` | A level's nodes that have at least 5 observations, in order. There's also `:lowest_first`. |
 | `estimates.ranked(level, order, least_count: 30)` | The same, with another least count. At 0, every node is ranked. |
+| `estimates.left_out(level)`, `left_out(level, least_count: 30)` | The nodes that such a ranking leaves out, in the order that they were added. |
 | `node.value()`, `observed()`, `evidence()` | The estimate, the raw value if there is one, and the pooled data. |
 | `node.shares()` | A `source` and a `fraction` for the node itself, and then for each ancestor. |
 | `node.name()`, `path()`, `level()`, `parent()`, `children()` | Where the node is. |
@@ -136,7 +141,8 @@ know how much regions differ in themselves and only rank shops, supply the regio
 
 A ranking leaves out each node that has fewer observations at or under it than the least count,
 which is 5 unless you give another. Such a node still counts in its ancestors' data and in the
-strengths, and still has its estimate and shares.
+strengths, and still has its estimate and shares. `left_out` lists them, so that a report can show
+them as having too little data.
 
 **A shop with just enough data can still come first.** At a strength of 10, one with 2 returns in 5
 sales is ranked above two with 50 in 1,000. Raise the least count if 5 is too few for your data. The
@@ -200,6 +206,8 @@ Results:
 - A ranking has just those of its level's nodes that reach the least count, once each. They're in
   order of their estimates, then of their amount of data, and then of when they were added.
 - Unless you give a least count, no ranking has a node with fewer than 5 observations.
+- `left_out` has just the level's other nodes, once each, in the order that they were added. So at
+  one least count, each node of a level is either ranked or left out, and never both.
 
 ## What's only tested
 

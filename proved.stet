@@ -45,8 +45,56 @@ pub proof fn no_tiny_average_is_ranked(
   claim every node in estimates.ranked(level, order) { node.evidence().count >= 5 }
 }
 
+// Each node of a level is either ranked or left out, and never both. Each call has its own claim
+// that it lists no node twice.
+pub proof fn no_rate_goes_missing(
+  estimates: Estimates<Counts>,
+  level: Int,
+  order: Order,
+  least_count: Count,
+) {
+  claim is_split(
+    estimates.all(),
+    level,
+    estimates.ranked(level, order, least_count),
+    estimates.left_out(level, least_count),
+  )
+  claim is_split(estimates.all(), level, estimates.ranked(level, order), estimates.left_out(level))
+}
+
+pub proof fn no_average_goes_missing(
+  estimates: Estimates<Measurements>,
+  level: Int,
+  order: Order,
+  least_count: Count,
+) {
+  claim is_split(
+    estimates.all(),
+    level,
+    estimates.ranked(level, order, least_count),
+    estimates.left_out(level, least_count),
+  )
+  claim is_split(estimates.all(), level, estimates.ranked(level, order), estimates.left_out(level))
+}
+
 pub proof fn a_rate_is_from_zero_to_one(counts: Counts) {
   claim if counts.observed() is some(rate) { 0.0 <= rate <= 1.0 }
+}
+
+// Whether each of the nodes that are at `level` is in just one of the two lists.
+spec fn is_split<E: Evidence>(
+  nodes: [Estimate<E>],
+  level: Int,
+  ranked: [Estimate<E>],
+  left_out: [Estimate<E>],
+) -> Bool {
+  every node in nodes {
+    if node.level() == level { is_among(node, ranked) != is_among(node, left_out) }
+  }
+}
+
+spec fn is_among<E: Evidence>(node: Estimate<E>, nodes: [Estimate<E>]) -> Bool {
+  any listed in nodes { identical(listed, node) }
 }
 
 // An estimate lies between the node's observed value and its parent's estimate, and the root's is
@@ -140,4 +188,5 @@ fn use_every_call<E: Evidence>(
   node = estimates.get(path) else return
   _ = (node.path(), node.children(), node.shares())
   _ = estimates.ranked(node.level(), :highest_first, least_count)
+  _ = estimates.left_out(node.level(), least_count)
 }

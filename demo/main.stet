@@ -1,4 +1,5 @@
-// Ranks some shops by how many of their sales are returned, and explains the smallest one's rank.
+// Ranks some shops by how many of their sales are returned, lists those with too few sales to rank,
+// and explains a tiny one's estimate.
 
 import steady { Counts, Estimate, Tree }
 import unicode
@@ -24,13 +25,14 @@ fn main() {
 
   estimates = tree.estimate()
 
-  print_ranking(estimates.ranked(2, :highest_first))
+  print_shops("Shop", estimates.ranked(2, :highest_first))
+  print_shops("Too little data", estimates.left_out(2))
   print_shares(estimates.get(["North", "Whitby"]) else panic("Whitby is one of the shops"))
 }
 
-fn print_ranking(ranking: [Estimate<Counts>]) {
-  var rows: List<List<Text>> = [["Shop", "Returns", "Sales", "Observed", "Estimate"]]
-  for shop in ranking {
+fn print_shops(heading: Str, nodes: [Estimate<Counts>]) {
+  var rows: List<List<Text>> = [[heading, "Returns", "Sales", "Observed", "Estimate"]]
+  for shop in nodes {
     counts = shop.evidence()
     observed = shop.observed().map(percent) else "-"
     rows.push([label(shop), "{counts.hits}", "{counts.trials}", observed, percent(shop.value())])

@@ -13,6 +13,10 @@ test "the demo prints what README.md shows" {
     North/Leeds         228   4100      5.6%      5.6%
     North/Hull           52   1150      4.5%      5.0%
 
+    Too little data  Returns  Sales  Observed  Estimate
+    North/Whitby           1      2     50.0%      6.1%
+    South/Hove             0      0         -     11.2%
+
     Whitby's estimate of 6.1% comes from:
         0.4%  North/Whitby
        97.4%  North

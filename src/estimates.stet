@@ -123,8 +123,7 @@ pub fn Estimates.ranked(
     every earlier in 0..later { result[earlier].beats(result[later], order) }
   }
 
-  var nodes =
-    @all().filter(node => node.level() == level and node.evidence().count() >= least_count)
+  var nodes = @all().filter(node => node.level() == level and node.has_at_least(least_count))
   prove every later in 0..nodes.size {
     every earlier in 0..later { nodes[earlier].id < nodes[later].id }
   }
@@ -145,6 +144,29 @@ pub fn Estimates.ranked(
 
   nodes
 }
+
+// Returns the nodes at a level that its ranking leaves out, in the order that they were added.
+pub fn Estimates.left_out(
+  self,
+  level: Int,
+  least_count: Count = default_least_count,
+) -> List<Estimate<E>> {
+  claim every node in result {
+    node.is_from(self) and node.level() == level and node.evidence().count() < least_count
+  }
+
+  claim every id, node in @hierarchy.nodes {
+    if node.level == level and @pooled[id].count() < least_count {
+      any listed in result { listed.id == id }
+    }
+  }
+
+  claim is_rising(result.map(node => node.id))
+
+  @all().filter(node => node.level() == level and not node.has_at_least(least_count))
+}
+
+fn Estimate.has_at_least(self, count: Count) -> Bool { @evidence().count() >= count }
 
 fn Estimate.rank_key(self, order: Order) -> (F64, Int) {
   value = match order {

@@ -88,6 +88,8 @@ fn Twins.expect_agreement(self, choices: [Choice; 3]) {
   for level in -1..=@tree.depth() + 1 {
     for least_count in @least_counts(level) {
       for order in Order.all { @expect_ranking(estimates, level, order, least_count) }
+      expect estimates.left_out(level, least_count).map(node => node.path())
+        == @model.left_out(level, least_count)
     }
   }
 }

@@ -15,7 +15,10 @@ test "one return in two sales isn't ranked, even where its estimate is the highe
   expect (try estimates.get(["tiny"])).value().is_near(0.0808, 0.00005)
   expect names(estimates.ranked(1, :highest_first)) == ["b", "a"]
   expect names(estimates.ranked(1, :lowest_first)) == ["a", "b"]
+  expect names(estimates.left_out(1)) == ["tiny"]
+
   expect names(estimates.ranked(1, :highest_first, least_count: 2)) == ["tiny", "b", "a"]
+  expect estimates.left_out(1, least_count: 2).is_empty()
 }
 
 test "a shop with just enough data is ranked, and can still come first" {
@@ -28,8 +31,13 @@ test "a shop with just enough data is ranked, and can still come first" {
 
   estimates = tree.estimate([:fixed(10.0)])
   expect names(estimates.ranked(1, :highest_first)) == ["five", "a", "b"]
+  expect names(estimates.left_out(1)) == ["four", "none"]
+
   expect names(estimates.ranked(1, :highest_first, 0)) == ["four", "five", "none", "a", "b"]
+  expect estimates.left_out(1, 0).is_empty()
+
   expect estimates.ranked(1, :highest_first, 1001).is_empty()
+  expect names(estimates.left_out(1, 1001)) == ["a", "b", "four", "five", "none"]
 }
 
 test "a region is ranked by all the data under it, even if none of its shops is ranked" {
@@ -40,7 +48,9 @@ test "a region is ranked by all the data under it, even if none of its shops is 
 
   estimates = tree.estimate()
   expect names(estimates.ranked(1, :highest_first)) == ["North"]
+  expect names(estimates.left_out(1)) == ["South"]
   expect estimates.ranked(2, :highest_first).is_empty()
+  expect names(estimates.left_out(2)) == ["x", "y", "z"]
 }
 
 test "an average needs as many measurements as a rate needs trials" {
@@ -49,6 +59,7 @@ test "an average needs as many measurements as a rate needs trials" {
   tree.add(["five"], Measurements.from_summary(5, 9.0, 1.0))
   tree.add_node(["none"])
   expect names(tree.estimate().ranked(1, each(Order.all))) == ["five"]
+  expect names(tree.estimate().left_out(1)) == ["four", "none"]
 }
 
 // Sizes are small, so that shops and regions often fall on each side of 5.

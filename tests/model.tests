@@ -73,6 +73,11 @@ pub fn Model.with_enough_data(self, level: Int, least_count: Int) -> List<List<T
   @paths().filter(path => path.size == level and @count(path) >= least_count)
 }
 
+// The level's other paths, in the same order.
+pub fn Model.left_out(self, level: Int, least_count: Int) -> List<List<Text>> {
+  @paths().filter(path => path.size == level and @count(path) < least_count)
+}
+
 // Puts each path after all those that beat it. They're given in the order that they were added.
 pub fn Model.ranked(
   self,
