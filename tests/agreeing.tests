@@ -2,6 +2,7 @@
 // estimated strength there is at least 1.
 
 import steady { Estimates, Measurements, Tree }
+import ./samples { Name }
 
 fn expect_values(estimates: Estimates<Measurements>, level: Int, expected: [F64]) {
   nodes = estimates.all().filter(node => node.level() == level)
@@ -24,4 +25,44 @@ test "a single rating is pulled toward the others, even if each product's rating
     == [0.5, 0.666_666_666_666_667, 0.75, 0.5]
 
   expect_values(tree.estimate([:fixed(0.0)]), 1, [5.0, 4.0, 3.0, 1.0])
+}
+
+// A product's ratings are all the same, and it may have none. It's in a department, or else right
+// under the root. With so few stars, a whole department's ratings often agree too.
+data Product { department: Name?, stars: Stars, ratings: Few }
+
+type Stars = Int where 3 <= it <= 5
+type Few = Int where 0 <= it <= 3
+
+fn catalog(products: [Product], unit: F64) -> Tree<Measurements> {
+  var tree = Tree<Measurements>.new()
+  tree.add(["always"], Measurements([unit]))
+  for at, product in products {
+    path: List<Text> = if product.department is some(department) {
+      [department.name, "{at}"]
+    } else {
+      ["{at}"]
+    }
+
+    for _ in 0..product.ratings { tree.add(path, Measurements([F64(product.stars) * unit])) }
+    tree.add_node(path)
+  }
+
+  tree
+}
+
+// This goes by the ratings themselves, and not by the package's deviations.
+fn do_departments_agree(products: [Product]) -> Bool {
+  rated = products.filter(product => product.ratings > 0 and product.department is not none)
+  rated.all(a => rated.all(b => a.department != b.department or a.stars == b.stars))
+}
+
+test "where ratings agree, no single one has more than half of its node's estimate" (
+  products: List<Product>,
+) {
+  for node in catalog(products, each(1.0, 0.1, -1e90)).estimate().all() {
+    if node.level() == 2 or (node.level() == 1 and do_departments_agree(products)) {
+      expect F64(node.shares()[0].fraction) <= 0.5 * F64(node.evidence().count)
+    }
+  }
 }
