@@ -1,10 +1,8 @@
 # Notes
 
 ## Open questions about the spec
-- **Should an estimated strength for averages withstand outliers and repeated values?** It assumes
-  normal data. So one wild value in a tiny shop can remove a level's pull and put that shop first,
-  and a few equal ratings are taken to be exact. README.md has both cases. The alternative is a
-  model with heavy tails, or a least strength, which would also pull nodes that really are unlike.
+- **Should an estimated strength for averages withstand outliers?** It assumes normal data, so one
+  wild value in a tiny shop can remove a level's pull. README.md has the case.
 - **Is it acceptable that pairs of rates are pulled too hard?** Their estimated strength is 1.2 to 3
   times the true one, which errs toward keeping tiny shops out of the rankings. The alternative is
   to estimate each family's mean with help from the level above, and not from the pair alone.
@@ -35,6 +33,9 @@
    the strengths are.
 8. At one least count, each node of a level is either ranked or listed as left out, exactly once.
    The least count never changes an estimate.
+9. For averages, at a level below the root where no node has two values that differ, an estimated
+   strength is at least 1. So a node there with a single measurement has an own share of at most a
+   half. The measurement still counts in its ancestors' data too.
 
 ## Other rules
 - In a ranking, a tie goes to the node with more data, and then to the one that was added first.
@@ -44,9 +45,11 @@
 - A list of pulls that's too long or too short is refused, and an empty one estimates every level.
 - A family that can't show a difference has no say in its level's strength. For rates, that's an
   only child, or siblings with no hits, no misses or one trial each. For averages it's an only
-  child, though its values still count toward how much values vary within a node.
+  child, though its values still count toward how much values vary within a node, and so toward
+  whether rule 9 applies.
 - Estimates don't change when more is added to the tree that they came from.
 - The order in which measurements are added can change the last digit of an average. Sums keep about
   30 digits, so it can only change more where values cancel to under about 1e-15 of their size.
 - Estimated strengths and standard deviations square the differences between measurements, so they
-  lose those under about 1e-150. Such values look alike, and have a deviation of 0.
+  lose those under about 1e-150. Such values look alike and have a deviation of 0, so for
+  rule 9 they don't differ.

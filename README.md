@@ -89,13 +89,17 @@ toward a stronger pull. **It's infinite if siblings differ by no more than chanc
 or if nothing can tell, as when each has one observation. They then tie, so supply a strength if you
 need them apart.
 
-For averages, the normal model can give far too weak a pull, so supply a strength in these cases:
-- **Wild outliers.** Ten shops each have 1,000 delivery times of about 31 ± 5 minutes, and a tiny
-  one has two. If its slower one is 100 minutes and not 45, the strength falls from 41 to 0.4, and
-  it gets the worst estimate. Leaving it out of the ranking doesn't give the others their pull back.
-  Taking logs of skewed values helps too.
-- **Values that never vary within a node.** Three shops with two equal star ratings each are taken
-  to be measured exactly, and get no pull at all.
+Values that happen to agree can't say how much values really vary. So **for averages, at a level
+where no node has two values that differ, an estimated strength that would be below 1 is exactly
+1.** A node with a single rating then has an own share of at most a half. A summary with a deviation
+of 0 has no values that differ. One node at the level whose values do differ, even slightly, turns
+this rule off. It never changes a supplied strength, an infinite one or a rate's.
+
+**Wild outliers** can give averages far too weak a pull, so supply a strength if you have them. Ten
+shops each have 1,000 delivery times of about 31 ± 5 minutes, and a tiny one has two. If its slower
+one is 100 minutes and not 45, the strength falls from 41 to 0.4, and it gets the worst estimate.
+Leaving it out of the ranking doesn't give the others their pull back. Taking logs of skewed values
+helps too.
 
 For a million leaves (bench/main.stet), building the tree and estimating it took about half a
 second, in about 500 MB. Estimating the strengths added 8 s for rates and 0.5 s for averages.

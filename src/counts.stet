@@ -46,6 +46,9 @@ pub Counts is Evidence {
       and siblings.any(it => it.trials > 1)
   }
 
+  // A rate's noise follows from its number of trials, even if they all agree.
+  fn looks_exact(self) -> Bool { false }
+
   fn log_likelihood(families: [List<Counts>], strength: F64) -> F64 {
     math.sum_of(families, siblings => family_log_likelihood(siblings, strength))
   }

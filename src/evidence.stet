@@ -30,6 +30,10 @@ pub trait Evidence: Plain + Copy {
   // have data.
   can_show_a_difference(siblings: [Self]) -> Bool
 
+  // Whether `log_likelihood` would take these observations to have no noise at all, if it had no
+  // others to go by.
+  looks_exact(self) -> Bool
+
   // How well a strength explains the differences between siblings. Only its changes from one
   // strength to another mean anything. Each family has one parent's children that have data, and
   // the strength is finite and above zero.

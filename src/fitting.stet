@@ -12,6 +12,9 @@ const as_good_as_infinite = 1000.0
 // The ratio between the strengths that are sampled. At 10, some real peaks fall between samples.
 const spacing = 3.0
 
+// At this strength, a single observation gets half of the weight.
+const weakest_if_exact = 1.0
+
 // Each family has one parent's children that have data. The result is infinite if the siblings
 // differ by no more than chance would explain.
 pub fn best_strength<E: Evidence>(families: [List<E>]) -> Strength {
@@ -25,7 +28,12 @@ pub fn best_strength<E: Evidence>(families: [List<E>]) -> Strength {
     E.log_likelihood(families, strength) - (median / strength).log1p()
   })
 
-  best else F64.infinity()
+  strength = best else return F64.infinity()
+
+  // Values that happen to agree can't say how much values really vary. The search still covers the
+  // weaker strengths, or it could miss their peak and answer infinity.
+  looks_exact = families.all(siblings => siblings.all(sibling => sibling.looks_exact()))
+  if looks_exact { max(strength, weakest_if_exact) } else { strength }
 }
 
 // Returns the count of each node that can be compared with its siblings. The size of any other says

@@ -38,7 +38,12 @@ test "a few tiny nodes that look unlike are still pulled" {
 
 test "nodes that are plainly unlike are hardly pulled" {
   expect best_strength([[Counts(0, 1000), Counts(1000, 1000), Counts(0, 1000)]]) < 1.0
-  expect best_strength([[Measurements([1.0; 9]), Measurements([2.0; 9])]]) < 1e-11
+  nearly_exact = Measurements.from_summary(9, 1.0, 1e-9)
+  expect best_strength([[nearly_exact, Measurements([2.0; 9])]]) < 1e-11
+}
+
+test "measurements that look exact are pulled as if by one more" {
+  expect best_strength([[Measurements([1.0; 9]), Measurements([2.0; 9])]]) == 1.0
 }
 
 // A few siblings, of which the smaller ones differ more. Their fit often has two peaks.

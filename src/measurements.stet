@@ -109,6 +109,9 @@ pub Measurements is Evidence {
   // Single values can, since other families may show how much values vary within a node.
   fn can_show_a_difference(siblings: [Measurements]) -> Bool { siblings.size > 1 }
 
+  // No two of the values differ.
+  fn looks_exact(self) -> Bool { @count < 2 or @standard_deviation() == 0.0 }
+
   // The restricted likelihood (REML) of a normal model, in which values vary equally within every
   // node, and true averages vary equally within every family. The strength is the ratio of those
   // two variances, and the first is set to whatever fits best.

@@ -27,6 +27,62 @@ test "a single rating is pulled toward the others, even if each product's rating
   expect_values(tree.estimate([:fixed(0.0)]), 1, [5.0, 4.0, 3.0, 1.0])
 }
 
+test "the rule holds for regions too, and an infinite strength stays infinite" {
+  var tree = Tree<Measurements>.new()
+  tree.add(["North", "a"], Measurements([5.0]))
+  tree.add(["North", "b"], Measurements([5.0, 5.0]))
+  tree.add(["South", "c"], Measurements([3.0, 3.0, 3.0]))
+  tree.add(["South", "d"], Measurements([3.0]))
+
+  estimates = tree.estimate()
+  (north, south) = (33.0 / 7.0, 111.0 / 35.0)
+  expect estimates.strengths == [1.0, F64.infinity()]
+  expect_values(estimates, 1, [north, south])
+  expect_values(estimates, 2, [north, north, south, south])
+}
+
+test "values still agree if they're added later or as a summary, and their sum is rounded" {
+  var tree = Tree<Measurements>.new()
+  tree.add(["a"], Measurements([0.1, 0.1, 0.1]))
+  tree.add(["a"], Measurements([0.1]))
+  tree.add(["b"], Measurements.from_summary(2, 0.7, 0.0))
+  tree.add(["c"], Measurements([0.3]))
+
+  estimates = tree.estimate()
+  expect estimates.strengths == [1.0]
+  expect_values(estimates, 1, [0.14, 17.0 / 30.0, 0.3])
+}
+
+test "values that differ a little keep their weak strength" {
+  var tree = Tree<Measurements>.new()
+  tree.add(["a"], Measurements([10.0, 10.1, 9.9]))
+  tree.add(["b"], Measurements([50.0, 50.1, 49.9]))
+
+  estimates = tree.estimate()
+  expect estimates.strengths[0].is_near(0.000_075, 0.000_000_5)
+  expect (try estimates.get(["a"])).value().is_near(10.0005, 0.000_05)
+}
+
+test "one node with values that differ is enough to keep it, even if it's an only child" {
+  var tree = Tree<Measurements>.new()
+  tree.add(["North", "a"], Measurements([5.0]))
+  tree.add(["North", "b"], Measurements([1.0; 4]))
+  tree.add(["South", "c"], Measurements([3.0]))
+  expect tree.estimate().strengths[1] == 1.0
+
+  tree.add(["South", "c"], Measurements([3.001]))
+  expect tree.estimate().strengths[1] < 0.001
+}
+
+test "values that are too close for their difference to be squared count as agreeing" {
+  (difference, is_raised) = each((1e-170, true), (1e-140, false))
+  var tree = Tree<Measurements>.new()
+  tree.add(["a"], Measurements([0.0, difference]))
+  tree.add(["b"], Measurements([1.0; 4]))
+  strength = tree.estimate().strengths[0]
+  expect if is_raised { strength == 1.0 } else { strength < 1e-11 }
+}
+
 // A product's ratings are all the same, and it may have none. It's in a department, or else right
 // under the root. With so few stars, a whole department's ratings often agree too.
 data Product { department: Name?, stars: Stars, ratings: Few }

@@ -137,10 +137,10 @@ test "one wild measurement in a tiny shop takes away nearly all of its level's p
   expect estimates.ranked(1, :highest_first, least_count: 0)[0].name() == worst
 }
 
-test "a few ratings that never vary within a shop get no pull" {
+test "a few ratings that never vary within a shop get a strength of 1" {
   var tree = Tree<Measurements>.new()
   for stars in [1.0, 4.0, 5.0] { tree.add(["{stars}"], Measurements([stars, stars])) }
-  expect tree.estimate().strengths[0] < 1e-11
+  expect tree.estimate().strengths[0] == 1.0
 }
 
 test "measurements that are too close for their differences to be squared look alike" {
