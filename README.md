@@ -194,6 +194,8 @@ Estimates:
   rounding. The root's is its observed value.
 - A node with no data gets exactly its parent's estimate.
 - A supplied strength is the one that's used and reported for its level.
+- For averages, at a level where no node has a standard deviation above 0, an estimated strength is
+  at least 1. So a single measurement there has at most half of the weight.
 - At one strength, less data never has more weight.
 - For strengths up to 1e50, and for infinity, the weight is the formula's to within 1e-15.
 - For values within ±1e50, which covers every rate, the estimate is the formula's for that weight.
@@ -224,8 +226,10 @@ has only a list of rows and the formula above. That also covers these, which are
 Other tests cover:
 - When a tiny shop comes first: the formula for its reach, and each example above.
 - Estimated strengths, on simulated data whose true strength is known, with 100 draws for each row
-  of the first table, and 21 for each of the second. Nothing is proved about which strength is
-  chosen.
+  of the first table, and 21 for each of the second. Apart from the least strength of 1 above,
+  nothing is proved about which strength is chosen.
+- That equal values have a deviation of 0 however they're added, that a raised strength is exactly
+  1, and that other strengths aren't raised.
 - That the search finds the strength that fits best, against a fine scan, and that families that
   can't show a difference don't change it.
 - Pooled averages and standard deviations, against exact sums.

@@ -77,6 +77,28 @@ pub proof fn no_average_goes_missing(
   claim is_split(estimates.all(), level, estimates.ranked(level, order), estimates.left_out(level))
 }
 
+// With estimated strengths, where no node at a level has values that differ, the level's strength
+// is at least 1, so a single measurement has at most half of the weight.
+pub fn one_measurement_is_pulled(tree: Tree<Measurements>, level: Int) -> ProofOnly<Bool> {
+  claim if succeeds { result }
+
+  estimates = tree.estimate()
+  nodes = estimates.all()
+  strength = estimates.strengths.get(level - 1) else return proof_only(true)
+  spec agrees = every node in nodes {
+    if node.level() == level { has_no_spread(node.evidence()) }
+  }
+
+  prove if agrees {
+    every node in nodes {
+      if node.level() == level { node.evidence().looks_exact() }
+    }
+  }
+
+  prove if agrees { strength >= 1.0 }
+  proof_only(not agrees or (strength >= 1.0 and own_weight(1, strength) <= 0.5))
+}
+
 pub proof fn a_rate_is_from_zero_to_one(counts: Counts) {
   claim if counts.observed() is some(rate) { 0.0 <= rate <= 1.0 }
 }
@@ -95,6 +117,10 @@ spec fn is_split<E: Evidence>(
 
 spec fn is_among<E: Evidence>(node: Estimate<E>, nodes: [Estimate<E>]) -> Bool {
   any listed in nodes { identical(listed, node) }
+}
+
+spec fn has_no_spread(values: Measurements) -> Bool {
+  (values.standard_deviation() else 0.0) == 0.0
 }
 
 // An estimate lies between the node's observed value and its parent's estimate, and the root's is

@@ -18,6 +18,12 @@ const weakest_if_exact = 1.0
 // Each family has one parent's children that have data. The result is infinite if the siblings
 // differ by no more than chance would explain.
 pub fn best_strength<E: Evidence>(families: [List<E>]) -> Strength {
+  claim if every siblings in families {
+    every sibling in siblings { sibling.looks_exact() }
+  } {
+    result >= 1.0
+  }
+
   counts = compared_counts(families).sorted()
   largest = counts.last() else return F64.infinity()
   median = F64(counts[counts.size / 2])

@@ -116,6 +116,9 @@ pub fn Tree.estimate(self, pulls: [Pull] = []) -> Estimates<E> fails EstimateErr
 
   claim if succeeds { identical(result.shape(), @hierarchy) }
   claim if succeeds { is_as_supplied(result.strengths, pulls) }
+  claim if succeeds {
+    @pulls_what_looks_exact(result.reported_evidence(), result.strengths, pulls)
+  }
 
   if @count == 0 { fail :no_data }
 
@@ -128,6 +131,7 @@ pub fn Tree.estimate(self, pulls: [Pull] = []) -> Estimates<E> fails EstimateErr
   var strengths = List<Strength>()
   for index, families in @families_by_level(pooled) {
     invariant strengths.size == index and is_as_supplied(strengths, pulls)
+    invariant @pulls_what_looks_exact(pooled, strengths, pulls)
 
     pull = if pulls.is_empty() { Pull.estimated } else { pulls[index] }
     strengths.push(match pull {
@@ -142,6 +146,14 @@ pub fn Tree.estimate(self, pulls: [Pull] = []) -> Estimates<E> fails EstimateErr
 // For each level below the root, returns the evidence of the nodes that have any, grouped by
 // parent.
 fn Tree.families_by_level(self, pooled: [E]) -> List<List<List<E>>> {
+  claim every index, families in result {
+    if @looks_exact_at(index + 1, pooled) {
+      every siblings in families {
+        every sibling in siblings { sibling.looks_exact() }
+      }
+    }
+  }
+
   var levels = List.filled(@depth(), List<List<E>>())
   for parent in @hierarchy.nodes {
     family = parent.children.map((_, id) => pooled[id]).filter(child => child.count() > 0)
@@ -185,6 +197,26 @@ spec fn total<E: Evidence>(items: [E], tally: Tally) -> Int { items.sum(it => am
 spec fn is_as_supplied(strengths: [Strength], pulls: [Pull]) -> Bool {
   every level, strength in strengths {
     if pulls.get(level) is some(:fixed(supplied)) { strength == supplied }
+  }
+}
+
+// Whether each strength that was estimated from nodes that all look exact is at least 1.
+spec fn Tree.pulls_what_looks_exact(
+  self,
+  pooled: [E],
+  strengths: [Strength],
+  pulls: [Pull],
+) -> Bool {
+  every index, strength in strengths {
+    if pulls.get(index) is not some(:fixed(_)) and @looks_exact_at(index + 1, pooled) {
+      strength >= 1.0
+    }
+  }
+}
+
+spec fn Tree.looks_exact_at(self, level: Int, pooled: [E]) -> Bool {
+  every id, node in @hierarchy.nodes {
+    if node.level == level { pooled.get(id) is some(evidence) and evidence.looks_exact() }
   }
 }
 
