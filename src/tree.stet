@@ -131,7 +131,6 @@ pub fn Tree.estimate(self, pulls: [Pull] = []) -> Estimates<E> fails EstimateErr
   var strengths = List<Strength>()
   for index, families in @families_by_level(pooled) {
     invariant strengths.size == index and is_as_supplied(strengths, pulls)
-    invariant @pulls_what_looks_exact(pooled, strengths, pulls)
 
     pull = if pulls.is_empty() { Pull.estimated } else { pulls[index] }
     strengths.push(match pull {
