@@ -1,22 +1,7 @@
 # Notes
 
 ## Open questions about the spec
-- **Should an estimated strength for averages withstand outliers?** It assumes normal data, so one
-  wild value in a tiny shop can remove a level's pull. README.md has the case.
-- **Is it acceptable that pairs of rates are pulled too hard?** Their estimated strength is 1.2 to 3
-  times the true one, which errs toward keeping tiny shops out of the rankings. The alternative is
-  to estimate each family's mean with help from the level above, and not from the pair alone.
-- **What is a region's true rate?** It's taken to be that of the shops it has, and not of a wider
-  population that they were drawn from. So an estimated strength above the leaves includes the
-  differences between shops, and is weaker than the regions' own effect would give. That suits the
-  regions' estimates and costs the shops' a little. README.md has the figures.
-- **What are "counts"?** They're taken to be hits out of trials, such as returns out of sales, so a
-  rate is from 0 to 1. Events per unit of exposure, such as accidents per mile, aren't a kind of
-  their own. Nor can callers add one, since `Evidence` needs a type that isn't exported.
-- **What is the root pulled toward?** Nothing. Its estimate is what was observed in the whole tree,
-  so a tree with no data has no estimates.
-- **May a node with children have data of its own?** The spec puts data at the leaves, so it's
-  refused. A subtotal row that slipped in among the details would otherwise be counted twice.
+None.
 
 ## Rules that must always hold
 1. An estimate lies between the node's own observed value and its parent's estimate.
@@ -38,6 +23,7 @@
    half. The measurement still counts in its ancestors' data too.
 
 ## Other rules
+- The only kinds of evidence are hits out of trials, and measurements. Callers can't add their own.
 - In a ranking, a tie goes to the node with more data, and then to the one that was added first.
 - Names are compared exactly as they're spelled, and may be empty or contain a slash.
 - Empty evidence is accepted at a node with children, since it adds nothing.
