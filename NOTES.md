@@ -1,7 +1,10 @@
 # Notes
 
 ## Open questions about the spec
-None.
+- **Is "half of its node's estimate", for a single measurement, the node's own share?** It's taken
+  to be, since the measurement also counts in its ancestors' data. So a single rating that's alone
+  in its department can make up 90% of its product's estimate: 50% as the product's share, and 40%
+  as the department's. Limiting the total would change strengths that are meant to stay as they are.
 
 ## Rules that must always hold
 1. An estimate lies between the node's own observed value and its parent's estimate.

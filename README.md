@@ -3,7 +3,8 @@
 Estimates a rate or an average for every node of a hierarchy, by blending the node's own evidence
 with its ancestors', so that tiny groups stop topping the rankings. A shop with two sales and one
 return is pulled toward its region's rate, and rankings leave it out, as they do any node with fewer
-than 5 observations. [A shop with just enough data can still come first.](#when-a-tiny-shop-still-comes-first)
+than 5 observations. A shop with just enough data
+[can still come first](#when-a-tiny-shop-still-comes-first).
 
 Add it to your project with `stet add PATH_TO_THIS_FOLDER stats/steady`, and then:
 
@@ -93,7 +94,9 @@ Values that happen to agree can't say how much values really vary. So **for aver
 where no node has two values that differ, an estimated strength that would be below 1 is exactly
 1.** A node with a single rating then has an own share of at most a half. A summary with a deviation
 of 0 has no values that differ. One node at the level whose values do differ, even slightly, turns
-this rule off. It never changes a supplied strength, an infinite one or a rate's.
+this rule off. It never changes a supplied strength, an infinite one or a rate's. The rating
+also counts in its ancestors' shares, so if it's alone in its branch, it can still make up most of
+the estimate.
 
 **Wild outliers** can give averages far too weak a pull, so supply a strength if you have them. Ten
 shops each have 1,000 delivery times of about 31 ± 5 minutes, and a tiny one has two. If its slower
@@ -145,8 +148,8 @@ know how much regions differ in themselves and only rank shops, supply the regio
 
 A ranking leaves out each node that has fewer observations at or under it than the least count,
 which is 5 unless you give another. Such a node still counts in its ancestors' data and in the
-strengths, and still has its estimate and shares. `left_out` lists them, so that a report can show
-them as having too little data.
+strengths, and still has its estimate and shares. `left_out` lists these nodes, so that a report can
+show them as having too little data.
 
 **A shop with just enough data can still come first.** At a strength of 10, one with 2 returns in 5
 sales is ranked above two with 50 in 1,000. Raise the least count if 5 is too few for your data. The
@@ -157,8 +160,8 @@ observations move it from there toward its own observed value, by this part of t
 
     reach = 1 - the product of strength / (n + strength), over each level below that ancestor
 
-**It's the worst just when that takes it past every other shop's estimate,** or level with the worst
-of them and it wins the tie. For one return in two sales, these are the usual causes:
+**It's the worst just when that takes it past every other ranked shop's estimate,** or level with
+the worst of them and it wins the tie. For one return in two sales, the usual causes are:
 - **The strength is weak, for how little the other shops differ.** Beside shops with 50 and 90
   returns in 1,000 sales, it's the worst at a strength of 40, and not at 50. If both have 50, it's
   the worst even at a million.

@@ -83,6 +83,19 @@ test "values that are too close for their difference to be squared count as agre
   expect if is_raised { strength == 1.0 } else { strength < 1e-11 }
 }
 
+// The departments' ratings differ, so their strength isn't raised.
+test "a single rating that's alone in its department counts again in the department's share" {
+  var tree = Tree<Measurements>.new()
+  for (department, stars) in [("low", 1.0), ("low", 2.0), ("middle", 3.0), ("middle", 4.0)] {
+    tree.add([department, "{stars}"], Measurements([stars; 4]))
+  }
+
+  tree.add(["lone", "single"], Measurements([5.0]))
+  estimates = tree.estimate()
+  shares = (try estimates.get(["lone", "single"])).shares()
+  expect shares[0].fraction == 0.5 and F64(shares[1].fraction).is_near(0.4, 0.005)
+}
+
 // A product's ratings are all the same, and it may have none. It's in a department, or else right
 // under the root. With so few stars, a whole department's ratings often agree too.
 data Product { department: Name?, stars: Stars, ratings: Few }
