@@ -92,11 +92,11 @@ need them apart.
 
 Values that happen to agree can't say how much values really vary. So **for averages, at a level
 where no node has two values that differ, an estimated strength that would be below 1 is exactly
-1.** A node with a single rating then has an own share of at most a half. A summary with a deviation
-of 0 has no values that differ. One node at the level whose values do differ, even slightly, turns
-this rule off. It never changes a supplied strength, an infinite one or a rate's. The rating
-also counts in its ancestors' shares, so if it's alone in its branch, it can still make up most of
-the estimate.
+1.** A summary with a deviation of 0 has no values that differ. One node at the level whose values
+do differ, even slightly, turns this rule off, and it never changes a supplied strength, an infinite
+one or a rate's. Where it applies, a node with a single rating has an own share of at most a half.
+That rating also counts in its ancestors' shares, so if it's alone in its branch, it can still make
+up most of the estimate.
 
 **Wild outliers** can give averages far too weak a pull, so supply a strength if you have them. Ten
 shops each have 1,000 delivery times of about 31 ± 5 minutes, and a tiny one has two. If its slower
