@@ -71,6 +71,7 @@ node, and the root's is `[]`. The root is at level 0, and leaves may be at any l
 | `estimates.ranked(level, order, least_count: 30)` | The same, with another least count. At 0, every node is ranked. |
 | `estimates.left_out(level)`, `left_out(level, least_count: 30)` | The nodes that such a ranking leaves out, in the order that they were added. |
 | `node.value()`, `observed()`, `evidence()` | The estimate, the raw value if there is one, and the pooled data. |
+| `node.worth()` | How many observations the estimate is worth. |
 | `node.shares()` | A `source` and a `fraction` for the node itself, and then for each ancestor. |
 | `node.name()`, `path()`, `level()`, `parent()`, `children()` | Where the node is. |
 
@@ -106,6 +107,18 @@ helps too.
 
 For a million leaves (bench/main.stet), building the tree and estimating it took about half a
 second, in about 500 MB. Estimating the strengths added 8 s for rates and 0.5 s for averages.
+
+## How sure an estimate is
+
+Each estimate has a **worth**, in observations. The root's is its count, and any other node with `n`
+observations at or under it and a strength of `k` has
+
+    1 / worth = 1 / (n + k) + (k / (n + k))² / its parent's worth
+
+At a supplied strength of infinity, a node is worth what its parent is. If `n` and `k` are both 0,
+or its parent's worth is 0, its worth is 0. An estimated strength is rough, so here only, even if
+it's infinite, it's capped at a quarter of the square root of the sum of the squared counts of its
+level's nodes. A supplied one is never capped.
 
 ## How good an estimated strength is
 

@@ -3,13 +3,15 @@
 import ./blending { Fraction, Strength, blend, is_blend_of, is_part_of, own_weight, part_of }
 import ./evidence { Count, Evidence, Value }
 import ./hierarchy { Hierarchy, Id, is_rising, root }
+import ./worth { Worth, worth_of }
 
 // The estimates for a tree as it was when they were made.
 pub type Estimates<E: Evidence> {
   hierarchy: Hierarchy,
-  // These two are indexed by a node's id.
+  // These three are indexed by a node's id.
   pooled: List<E>,
   values: List<Value>,
+  worths: List<Worth>,
   // The strength that was used at each level, starting with the root's children.
   pub readonly strengths: List<Strength>,
 }
@@ -46,26 +48,30 @@ spec fn is_pulled(value: F64, observed: Value?, parent: F64) -> Bool {
   own <= value <= parent or parent <= value <= own
 }
 
-// Passes estimates down from the root, which has to have data.
+// Passes estimates down from the root, which has to have data. The worths go by `capped_strengths`.
 internal fn Estimates.new(
   take hierarchy: Hierarchy,
   take pooled: List<E>,
   take strengths: List<Strength>,
+  capped_strengths: [Strength],
 ) -> Estimates<E> {
   require pooled.size == hierarchy.nodes.size, strengths.size == hierarchy.depth
+  require capped_strengths.size == strengths.size
 
   claim identical(result.reported_evidence(), old pooled)
   claim identical(result.shape(), old hierarchy) and identical(result.strengths, old strengths)
 
   var values: List<Value> = [pooled[root].observed() else panic("the root has data")]
+  var worths: List<Worth> = [F64(pooled[root].count())]
   for id in 1..pooled.size {
     invariant values.size == id and pooled[root].observed() == values[root]
 
     node = hierarchy.nodes[id]
     values.push(pulled_toward(values[node.parent], pooled[id], strengths[node.level - 1]))
+    worths.push(worth_of(pooled[id].count(), capped_strengths[node.level - 1], worths[node.parent]))
   }
 
-  Estimates { hierarchy, pooled, values, strengths }
+  Estimates { hierarchy, pooled, values, worths, strengths }
 }
 
 fn pulled_toward<E: Evidence>(parent: Value, evidence: E, strength: Strength) -> Value {
@@ -200,6 +206,9 @@ pub spec fn Estimate.strength(self) -> Strength { @estimates.strengths.get(@leve
 
 // The estimated rate or average.
 pub fn Estimate.value(self) -> F64 { @estimates.values[@id] }
+
+// How many observations the estimate is worth.
+pub fn Estimate.worth(self) -> F64 { @estimates.worths[@id] }
 
 // The rate or average of the node's own data, or none if it has no data.
 pub fn Estimate.observed(self) -> F64? { @evidence().observed() }

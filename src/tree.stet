@@ -5,6 +5,7 @@ import ./estimates { Estimates }
 import ./evidence { Count, Evidence }
 import ./fitting { best_strength }
 import ./hierarchy { Hierarchy, root }
+import ./worth { strength_cap }
 
 pub type Tree<E: Evidence> {
   hierarchy: Hierarchy,
@@ -128,18 +129,21 @@ pub fn Tree.estimate(self, pulls: [Pull] = []) -> Estimates<E> fails EstimateErr
   }
 
   pooled = @pooled()
-  var strengths = List<Strength>()
+  var strengths = List<Strength>(), capped_strengths = List<Strength>()
   for index, families in @families_by_level(pooled) {
     invariant strengths.size == index and is_as_supplied(strengths, pulls)
 
     pull = if pulls.is_empty() { Pull.estimated } else { pulls[index] }
-    strengths.push(match pull {
-      :fixed(strength) => strength
-      :estimated => best_strength(families)
-    })
+    (strength, cap) = match pull {
+      :fixed(supplied) => (supplied, F64.infinity())
+      :estimated => (best_strength(families), strength_cap(families))
+    }
+
+    strengths.push(strength)
+    capped_strengths.push(min(strength, cap))
   }
 
-  Estimates.new(@hierarchy, pooled, strengths)
+  Estimates.new(@hierarchy, pooled, strengths, capped_strengths)
 }
 
 // For each level below the root, returns the evidence of the nodes that have any, grouped by

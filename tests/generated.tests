@@ -76,6 +76,10 @@ fn Twins.expect_agreement(self, choices: [Choice; 3]) {
   }
 
   strengths = estimates.strengths.map(strength => F64(strength))
+  capped = List.filled_by(pulls.size, at => {
+    if pulls[at] is :estimated { min(strengths[at], @model.cap(at + 1)) } else { strengths[at] }
+  })
+
   expect estimates.all().map(node => node.path()) == paths
   for path in paths {
     node = estimates.get(path) else panic("the tree has lost {path}")
@@ -83,6 +87,8 @@ fn Twins.expect_agreement(self, choices: [Choice; 3]) {
     @expect_place(node, path)
     @expect_values(node, path, strengths)
     @expect_shares(node, path, strengths)
+    worth = @model.worth(path, capped)
+    expect node.worth().is_near(worth, 1e-14 * worth)
   }
 
   for level in -1..=@tree.depth() + 1 {

@@ -68,6 +68,22 @@ pub fn Model.share(self, path: [Text], level: Int, strengths: [F64]) -> F64 {
   share
 }
 
+// The most that an estimated strength counts for in the worths at a level.
+pub fn Model.cap(self, level: Int) -> F64 {
+  squares = @paths().sum(path => if path.size == level { @count(path).pow(2) } else { 0 })
+  0.25 * F64(squares).sqrt()
+}
+
+// `strengths` are already capped, where they were estimated.
+pub fn Model.worth(self, path: [Text], strengths: [F64]) -> F64 {
+  n = F64(@count(path))
+  if path.is_empty() { return n }
+  (k, parent) = (strengths[path.size - 1], @worth(parent_of(path), strengths))
+  if k == F64.infinity() { return parent }
+  if n + k == 0.0 or parent == 0.0 { return 0.0 }
+  1.0 / (1.0 / (n + k) + (k / (n + k)).powi(2) / parent)
+}
+
 // The paths at a level that have enough data to be ranked, in the order that they were added.
 pub fn Model.with_enough_data(self, level: Int, least_count: Int) -> List<List<Text>> {
   @paths().filter(path => path.size == level and @count(path) >= least_count)

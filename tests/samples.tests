@@ -1,6 +1,6 @@
 // Trees that several test files use.
 
-import steady { Counts, Pull, Tree }
+import steady { Counts, Estimate, Estimates, Evidence, Measurements, Pull, Tree }
 
 // The whole country's rate is 1/4, the North's is 1/8 and the South's is 3/8.
 pub fn shops() -> Tree<Counts> {
@@ -11,6 +11,43 @@ pub fn shops() -> Tree<Counts> {
   tree.add_node(["South", "Rye"])
   tree.add_node(["West", "Bath"])
   tree
+}
+
+// Has a leaf for each name, hits and trials. A slash in a name separates its levels.
+pub fn rates_of(leaves: [(Str, Int, Int)]) -> Tree<Counts> {
+  var tree = Tree<Counts>.new()
+  for (name, hits, trials) in leaves { tree.add(name.split('/').list(), Counts(hits, trials)) }
+  tree
+}
+
+// The same for some values at each leaf.
+pub fn averages_of(leaves: [(Str, List<F64>)]) -> Tree<Measurements> {
+  var tree = Tree<Measurements>.new()
+  for (name, values) in leaves { tree.add(name.split('/').list(), Measurements(values)) }
+  tree
+}
+
+// Finds a node by such a name.
+pub fn node_at<E: Evidence>(estimates: Estimates<E>, name: Str) -> Estimate<E> {
+  from estimates
+
+  estimates.get(name.split('/').list()) else panic("there's no {name}")
+}
+
+pub fn shops_with_little_data() -> Tree<Counts> {
+  rates_of([("a", 50, 1000), ("tiny", 1, 2), ("zero", 0, 20), ("none", 0, 0)])
+}
+
+pub fn shops_in_two_regions() -> Tree<Counts> {
+  rates_of([("North/x", 30, 400), ("North/y", 2, 100), ("North/new", 0, 0), ("South/z", 60, 500)])
+}
+
+pub fn shops_with_one_rate() -> Tree<Counts> {
+  rates_of([("a", 15, 300), ("b", 20, 400), ("new", 0, 0)])
+}
+
+pub fn ratings_that_agree() -> Tree<Measurements> {
+  averages_of([("a", [5.0]), ("b", [4.0, 4.0]), ("c", [3.0, 3.0, 3.0]), ("d", [1.0])])
 }
 
 // With so few names, paths often overlap.
