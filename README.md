@@ -72,6 +72,7 @@ node, and the root's is `[]`. The root is at level 0, and leaves may be at any l
 | `estimates.left_out(level)`, `left_out(level, least_count: 30)` | The nodes that such a ranking leaves out, in the order that they were added. |
 | `node.value()`, `observed()`, `evidence()` | The estimate, the raw value if there is one, and the pooled data. |
 | `node.worth()` | How many observations the estimate is worth. |
+| `node.interval()`, `interval(0.8)` | A `low` and a `high` end, at a confidence from 0.5 to 0.9999. The default is 0.95. |
 | `node.shares()` | A `source` and a `fraction` for the node itself, and then for each ancestor. |
 | `node.name()`, `path()`, `level()`, `parent()`, `children()` | Where the node is. |
 
@@ -119,6 +120,17 @@ At a supplied strength of infinity, a node is worth what its parent is. If `n` a
 or its parent's worth is 0, its worth is 0. An estimated strength is rough, so here only, even if
 it's infinite, it's capped at a quarter of the square root of the sum of the squared counts of its
 level's nodes. A supplied one is never capped.
+
+Its **interval** goes by that worth, and by `z`, the confidence's two-sided normal quantile.
+- For a rate, it's Wilson's score interval, with the estimate as the rate and the worth as the
+  number of trials. At a worth of 0, it's 0 to 1.
+- For an average, it's the estimate ± `z * deviation / √worth`. The deviation is the square root of
+  the leaves' sample variances, averaged with weights of each leaf's count less one. If no leaf has
+  values that differ, it's the standard deviation of all the tree's values. If no two of those
+  differ, or at a worth of 0, the interval is from minus infinity to infinity.
+
+**Averages assume one deviation for the whole tree.** So a node whose values vary more than the
+others' gets too narrow an interval, and one whose values vary less gets too wide a one.
 
 ## How good an estimated strength is
 
@@ -254,5 +266,6 @@ Other tests cover:
 
 ## What's checked at run time
 
-Indexes and ranges are, where they aren't proved, so a negative strength or least count panics. Test
-one from outside with `Strength.of(number)` or `Count.of(number)`.
+Indexes and ranges are, where they aren't proved, so a negative strength or least count panics, and
+so does a confidence outside 0.5 to 0.9999. Test one from outside with `Strength.of(number)`,
+`Count.of(number)` or `Confidence.of(number)`.

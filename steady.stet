@@ -4,9 +4,11 @@
 pub module
 
 import ./src/blending
+import ./src/confidence
 import ./src/counts
 import ./src/estimates
 import ./src/evidence
+import ./src/interval
 import ./src/measurements
 import ./src/tree
 
@@ -31,3 +33,5 @@ pub type Estimate<E: Evidence> = estimates.Estimate<E>
 pub type Share<E: Evidence> = estimates.Share<E>
 pub type Fraction = blending.Fraction
 pub type Order = estimates.Order
+pub type Confidence = confidence.Confidence
+pub type Interval = interval.Interval

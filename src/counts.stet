@@ -2,7 +2,10 @@
 
 import math
 import ./beta_binomial { Beta, Outcomes }
+import ./confidence { Quantile }
 import ./evidence { Count, Evidence, Value }
+import ./interval { Deviation, Interval, wilson_interval }
+import ./worth { Worth }
 
 // How often something happened, out of the times that it could have, such as returns out of sales.
 pub type Counts { pub readonly hits: Count, pub readonly trials: Count } where hits <= trials
@@ -51,6 +54,13 @@ pub Counts is Evidence {
 
   fn log_likelihood(families: [List<Counts>], strength: F64) -> F64 {
     math.sum_of(families, siblings => family_log_likelihood(siblings, strength))
+  }
+
+  // How much trials vary follows from their rate.
+  fn deviation(_leaves: [Counts], _all: Counts) -> Deviation? { none }
+
+  fn interval(estimate: Value, worth: Worth, _deviation: Deviation?, z: Quantile) -> Interval {
+    wilson_interval(estimate, worth, z)
   }
 }
 

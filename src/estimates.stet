@@ -1,8 +1,10 @@
 // The estimates for a whole tree, and a view of one node's.
 
 import ./blending { Fraction, Strength, blend, is_blend_of, is_part_of, own_weight, part_of }
+import ./confidence { Confidence, normal_quantile }
 import ./evidence { Count, Evidence, Value }
 import ./hierarchy { Hierarchy, Id, is_rising, root }
+import ./interval { Deviation, Interval }
 import ./worth { Worth, worth_of }
 
 // The estimates for a tree as it was when they were made.
@@ -12,6 +14,7 @@ pub type Estimates<E: Evidence> {
   pooled: List<E>,
   values: List<Value>,
   worths: List<Worth>,
+  deviation: Deviation?,
   // The strength that was used at each level, starting with the root's children.
   pub readonly strengths: List<Strength>,
 }
@@ -54,6 +57,7 @@ internal fn Estimates.new(
   take pooled: List<E>,
   take strengths: List<Strength>,
   capped_strengths: [Strength],
+  deviation: Deviation?,
 ) -> Estimates<E> {
   require pooled.size == hierarchy.nodes.size, strengths.size == hierarchy.depth
   require capped_strengths.size == strengths.size
@@ -71,7 +75,7 @@ internal fn Estimates.new(
     worths.push(worth_of(pooled[id].count(), capped_strengths[node.level - 1], worths[node.parent]))
   }
 
-  Estimates { hierarchy, pooled, values, worths, strengths }
+  Estimates { hierarchy, pooled, values, worths, deviation, strengths }
 }
 
 fn pulled_toward<E: Evidence>(parent: Value, evidence: E, strength: Strength) -> Value {
@@ -209,6 +213,13 @@ pub fn Estimate.value(self) -> F64 { @estimates.values[@id] }
 
 // How many observations the estimate is worth.
 pub fn Estimate.worth(self) -> F64 { @estimates.worths[@id] }
+
+const default_confidence = 0.95
+
+// The range that the node's true rate or average probably lies in.
+pub fn Estimate.interval(self, confidence: Confidence = default_confidence) -> Interval {
+  E.interval(@value(), @worth(), @estimates.deviation, normal_quantile(confidence))
+}
 
 // The rate or average of the node's own data, or none if it has no data.
 pub fn Estimate.observed(self) -> F64? { @evidence().observed() }

@@ -1,5 +1,9 @@
 // What the package needs to know about a kind of data, to estimate from it.
 
+import ./confidence { Quantile }
+import ./interval { Deviation, Interval }
+import ./worth { Worth }
+
 pub type Count = Int where it >= 0
 
 // The limit keeps a sum of squares finite, however many values it has.
@@ -38,4 +42,11 @@ pub trait Evidence: Plain + Copy {
   // strength to another mean anything. Each family has one parent's children that have data, and
   // the strength is finite and above zero.
   log_likelihood(families: [List<Self>], strength: F64) -> F64
+
+  // The one deviation that a whole tree's intervals go by, if they need one and its data shows one.
+  // `leaves` has each node's own data, and `all` has it pooled.
+  deviation(leaves: [Self], all: Self) -> Deviation?
+
+  // The interval around an estimate that came from this kind of data.
+  interval(estimate: Value, worth: Worth, deviation: Deviation?, z: Quantile) -> Interval
 }

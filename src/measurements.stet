@@ -1,7 +1,11 @@
 // Evidence for an average.
 
+import math
+import ./confidence { Quantile }
 import ./evidence { Count, Evidence, Value }
+import ./interval { Deviation, Interval, normal_interval }
 import ./wide_sum { WideSum }
+import ./worth { Worth }
 
 // A summary of some measured values, such as delivery times. It takes the same room for any number.
 pub type Measurements {
@@ -139,6 +143,25 @@ pub Measurements is Evidence {
 
     -0.5 * (freedom * log_of_growth(within, between) + log_determinant)
   }
+
+  fn deviation(leaves: [Measurements], all: Measurements) -> Deviation? {
+    pooled_deviation(leaves) else pooled_deviation([all])
+  }
+
+  fn interval(estimate: Value, worth: Worth, deviation: Deviation?, z: Quantile) -> Interval {
+    normal_interval(estimate, worth, deviation, z)
+  }
+}
+
+// Returns the square root of the groups' sample variances, averaged with weights of each one's
+// count less one, or none if no group has values that differ.
+fn pooled_deviation(groups: [Measurements]) -> Deviation? {
+  squares = math.sum_of(groups, group => group.squares)
+  if squares == 0.0 { return none }
+  freedom = groups.sum(group => max(group.count - 1, 0))
+
+  // Dividing first could round a tiny variance to 0.
+  Deviation(squares.sqrt() / F64(freedom).sqrt())
 }
 
 // Returns ln(fixed + added), less a term that depends only on `fixed`. It's multiplied by a count

@@ -38,12 +38,31 @@ pub fn shops_with_little_data() -> Tree<Counts> {
   rates_of([("a", 50, 1000), ("tiny", 1, 2), ("zero", 0, 20), ("none", 0, 0)])
 }
 
+pub fn shops_large_and_small() -> Tree<Counts> {
+  rates_of([("a", 50, 1000), ("b", 90, 1000), ("five", 2, 5), ("clean", 0, 9), ("four", 4, 4)])
+}
+
 pub fn shops_in_two_regions() -> Tree<Counts> {
   rates_of([("North/x", 30, 400), ("North/y", 2, 100), ("North/new", 0, 0), ("South/z", 60, 500)])
 }
 
 pub fn shops_with_one_rate() -> Tree<Counts> {
   rates_of([("a", 15, 300), ("b", 20, 400), ("new", 0, 0)])
+}
+
+pub fn delivery_times() -> Tree<Measurements> {
+  averages_of([("a", [28.0, 30.0, 32.0, 34.0, 36.0]), ("b", [40.0, 44.0]), ("c", [20.0])])
+}
+
+// The same, with the first leaf given as a summary.
+pub fn summarized_delivery_times() -> Tree<Measurements> {
+  var tree = averages_of([("a", []), ("b", [40.0, 44.0]), ("c", [20.0])])
+  tree.add(["a"], Measurements.from_summary(5, 32.0, 10.0.sqrt()))
+  tree
+}
+
+pub fn ratings_all_of_four() -> Tree<Measurements> {
+  averages_of([("a", List.filled(5, 4.0)), ("b", List.filled(6, 4.0))])
 }
 
 pub fn ratings_that_agree() -> Tree<Measurements> {
