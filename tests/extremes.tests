@@ -1,11 +1,17 @@
 // The largest and oddest data that a tree accepts.
 
-import steady { Counts, Estimates, Evidence, Measurements, Tree }
+import steady { Counts, Estimates, Evidence, Measurements, Pull, Tree }
 
 fn expect_rules<E: Evidence>(estimates: Estimates<E>) {
   for node in estimates.all() {
     expect node.shares().sum(share => share.fraction) == 1
+    expect node.interval().low <= node.value() <= node.interval().high
     parent = node.parent() else continue
+    if node.observed() is none {
+      expect node.interval().low <= parent.interval().low
+      expect node.interval().high >= parent.interval().high
+    }
+
     observed = node.observed() else parent.value()
     expect min(observed, parent.value()) <= node.value() <= max(observed, parent.value())
   }
@@ -13,6 +19,7 @@ fn expect_rules<E: Evidence>(estimates: Estimates<E>) {
 
 const counts = [0, 1, 2, 1000, 1 << 53, (1 << 61) - 1]
 const values = [-1e100, -1.0, 0.0, 5e-324, 1e-160, 0.1, 1e100]
+const strengths = [-0.0, 5e-324, 1e-300, 1.0, 1e18, 1e300, F64.max_value(), F64.infinity()]
 
 type CountIndex = Int where 0 <= it < counts.size
 type ValueIndex = Int where 0 <= it < values.size
@@ -38,6 +45,48 @@ test "strengths can be estimated from extreme measurements" (
   }
 
   expect_rules(tree.estimate())
+}
+
+// Besides these leaves, each has a node with no data under one that has some, and under one that
+// has none.
+fn extreme_tree<E: Evidence>(always: E, leaves: [E]) -> Tree<E> {
+  var tree = Tree<E>.new()
+  tree.add(["0", "always"], always)
+  for at, leaf in leaves { tree.add(["{at % 2}", "{at}"], leaf) }
+  tree.add_node(["0", "new"])
+  tree.add_node(["new", "new"])
+  tree
+}
+
+type StrengthIndex = Int where 0 <= it < strengths.size
+
+fn extreme_pull(index: StrengthIndex?) -> Pull {
+  if index is some(at) { :fixed(strengths[at]) } else { :estimated }
+}
+
+test "a rate's interval keeps the rules at extreme counts and strengths" (
+  leaves: [(CountIndex, CountIndex); 3],
+  pulls: [StrengthIndex?; 2],
+) {
+  evidence = leaves.map(((a, b)) => Counts(counts[min(a, b)], counts[max(a, b)]))
+  estimates = extreme_tree(Counts(each(0, 1), 1), evidence).estimate(pulls.map(extreme_pull))
+  expect_rules(estimates)
+  confidence = each(0.5, 0.9999)
+  for node in estimates.all() {
+    interval = node.interval(confidence)
+    expect 0.0 <= interval.low <= interval.high <= 1.0
+  }
+}
+
+test "so does an average's" (
+  leaves: [(CountIndex, ValueIndex, ValueIndex); 3],
+  pulls: [StrengthIndex?; 2],
+) {
+  evidence = leaves.map(((count, mean, deviation)) => {
+    Measurements.from_summary(counts[count], values[mean], values[deviation].abs())
+  })
+
+  expect_rules(extreme_tree(Measurements([0.0]), evidence).estimate(pulls.map(extreme_pull)))
 }
 
 test "a huge node doesn't stop its small siblings from differing" {

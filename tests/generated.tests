@@ -1,7 +1,7 @@
 // Generated trees of both kinds, compared with the plain model.
 
 import steady { Counts, Estimate, Estimates, Evidence, Measurements, Order, Pull, Tree }
-import ./model { Model, Row, parent_of }
+import ./model { Model, Row, average_interval, parent_of, rate_interval }
 import ./samples { Name }
 
 // Paths are short so that they often overlap, and most are long enough to leave room for others.
@@ -17,7 +17,7 @@ data ValuesRow { path: Path, values: List<i16> }
 
 // A tree and a model that were given the same rows. No observation is further from 0 than `scale`.
 // The tree's observations are the model's, multiplied by `unit`.
-type Twins<E: Evidence> { tree: Tree<E>, model: Model, scale: F64, unit: F64 = 1.0 }
+type Twins<E: Evidence> { tree: Tree<E>, model: Model, is_rate: Bool, scale: F64, unit: F64 = 1.0 }
 
 fn Twins.add(edit self, row: Row, evidence: E) {
   if @model.add(row) {
@@ -28,7 +28,7 @@ fn Twins.add(edit self, row: Row, evidence: E) {
 }
 
 fn rates(rows: [CountsRow]) -> Twins<Counts> {
-  var twins = Twins { tree: Tree<Counts>.new(), model: Model(), scale: 1.0 }
+  var twins = Twins { tree: Tree<Counts>.new(), model: Model(), is_rate: true, scale: 1.0 }
   twins.add(Row { path: ["always"], count: 3, sum: 1 }, Counts(1, 3))
   for row in rows {
     trials = Int(row.hits) + row.misses
@@ -42,12 +42,23 @@ fn rates(rows: [CountsRow]) -> Twins<Counts> {
 }
 
 fn averages(rows: [ValuesRow], unit: F64) -> Twins<Measurements> {
-  var twins = Twins { tree: Tree<Measurements>.new(), model: Model(), scale: 32_768.0, unit }
-  twins.add(Row { path: ["always"], count: 2, sum: 3 }, Measurements([unit, 2.0 * unit]))
+  var twins = Twins {
+    tree: Tree<Measurements>.new(),
+    model: Model(),
+    is_rate: false,
+    scale: 32_768.0,
+    unit,
+  }
+
+  twins.add(Row { path: ["always"], count: 2, sum: 3, squares: 5 }, Measurements([
+    unit,
+    2.0 * unit,
+  ]))
   for row in rows {
     sum = row.values.sum(value => Int(value))
+    squares = row.values.sum(value => Int(value).pow(2))
     evidence = Measurements(row.values.map(value => F64(value) * unit))
-    twins.add(Row { path: row.path.names(), count: row.values.size, sum }, evidence)
+    twins.add(Row { path: row.path.names(), count: row.values.size, sum, squares }, evidence)
   }
 
   twins
@@ -80,6 +91,7 @@ fn Twins.expect_agreement(self, choices: [Choice; 3]) {
     if pulls[at] is :estimated { min(strengths[at], @model.cap(at + 1)) } else { strengths[at] }
   })
 
+  deviation = @model.deviation()
   expect estimates.all().map(node => node.path()) == paths
   for path in paths {
     node = estimates.get(path) else panic("the tree has lost {path}")
@@ -87,8 +99,7 @@ fn Twins.expect_agreement(self, choices: [Choice; 3]) {
     @expect_place(node, path)
     @expect_values(node, path, strengths)
     @expect_shares(node, path, strengths)
-    worth = @model.worth(path, capped)
-    expect node.worth().is_near(worth, 1e-14 * worth)
+    @expect_interval(node, @model.worth(path, capped), deviation)
   }
 
   for level in -1..=@tree.depth() + 1 {
@@ -137,6 +148,30 @@ fn Twins.expect_shares(self, node: Estimate<E>, path: [Text], strengths: [F64]) 
   }
 
   expect rebuilt.is_near(node.value(), tolerance * @scale * @unit)
+}
+
+// Some confidences, and their quantiles.
+const quantiles = [(0.5, 0.674489750196082), (0.95, 1.959963984540054), (0.9999, 3.89059188641312)]
+
+// This goes by the package's estimate, which `expect_values` has checked. `deviation` is the
+// model's.
+fn Twins.expect_interval(self, node: Estimate<E>, worth: F64, deviation: F64) {
+  expect node.worth().is_near(worth, 1e-14 * worth)
+  for (confidence, z) in quantiles {
+    (low, high) = if @is_rate {
+      rate_interval(node.value(), worth, z)
+    } else {
+      average_interval(node.value(), worth, deviation * @unit, z)
+    }
+
+    interval = node.interval(confidence)
+    if low.is_finite() {
+      tolerance = 1e-11 * (low.abs() + high.abs())
+      expect interval.low.is_near(low, tolerance) and interval.high.is_near(high, tolerance)
+    } else {
+      expect interval.low == low and interval.high == high
+    }
+  }
 }
 
 // One that ranks every node, one that the level's last node just meets, and one that it just

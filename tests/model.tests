@@ -1,8 +1,9 @@
 // A slow, plain version of the package, written from README.md and NOTES.md. It has no tree, only a
 // list of rows, and it shares no code with the package.
 
-// Some observations at a leaf, and their sum. For a rate, that's the number of hits.
-pub data Row { path: List<Text>, count: Int, sum: Int }
+// Some observations at a leaf, and their sum. For a rate, that's the number of hits. Only averages
+// need the sum of their squares.
+pub data Row { path: List<Text>, count: Int, sum: Int, squares: Int = 0 }
 
 pub type Model { rows: List<Row> = [] }
 
@@ -82,6 +83,39 @@ pub fn Model.worth(self, path: [Text], strengths: [F64]) -> F64 {
   if k == F64.infinity() { return parent }
   if n + k == 0.0 or parent == 0.0 { return 0.0 }
   1.0 / (1.0 / (n + k) + (k / (n + k)).powi(2) / parent)
+}
+
+// The sample variance of the values at or under a node, or 0 if no two differ.
+fn Model.variance(self, path: [Text]) -> F64 {
+  n = @count(path)
+  squares = @rows.sum(row => if row.is_at_or_under(path) { row.squares } else { 0 })
+  if n < 2 { 0.0 } else { F64(n * squares - @sum(path).pow(2)) / F64(n * (n - 1)) }
+}
+
+// The whole tree's deviation, or 0 if no two values differ.
+pub fn Model.deviation(self) -> F64 {
+  var total = 0.0, weights = 0.0
+  for path in @paths() {
+    if @children(path).is_empty() and @count(path) > 0 {
+      total += F64(@count(path) - 1) * @variance(path)
+      weights += F64(@count(path) - 1)
+    }
+  }
+
+  if total > 0.0 { (total / weights).sqrt() } else { @variance([]).sqrt() }
+}
+
+// Wilson's score interval, as textbooks give it, with both parts of each fraction multiplied by n.
+pub fn rate_interval(p: F64, n: F64, z: F64) -> (F64, F64) {
+  if n == 0.0 { return (0.0, 1.0) }
+  center = (n * p + z * z / 2.0) / (n + z * z)
+  margin = z * (n * p * (1.0 - p) + z * z / 4.0).sqrt() / (n + z * z)
+  (center - margin, center + margin)
+}
+
+pub fn average_interval(average: F64, worth: F64, deviation: F64, z: F64) -> (F64, F64) {
+  if deviation == 0.0 or worth == 0.0 { return (-F64.infinity(), F64.infinity()) }
+  (average - z * deviation / worth.sqrt(), average + z * deviation / worth.sqrt())
 }
 
 // The paths at a level that have enough data to be ranked, in the order that they were added.
