@@ -69,6 +69,7 @@ node, and the root's is `[]`. The root is at level 0, and leaves may be at any l
 | `estimates.get(path)`, `root()`, `all()` | One node's result, or all of them. |
 | `estimates.ranked(level, :highest_first)` | A level's nodes that have at least 5 observations, in order. There's also `:lowest_first`. |
 | `estimates.ranked(level, order, least_count: 30)` | The same, with another least count. At 0, every node is ranked. |
+| `estimates.ranked_cautiously(level, order)` | The same nodes, in order of their intervals. It also takes a `confidence` and a `least_count`. |
 | `estimates.left_out(level)`, `left_out(level, least_count: 30)` | The nodes that such a ranking leaves out, in the order that they were added. |
 | `node.value()`, `observed()`, `evidence()` | The estimate, the raw value if there is one, and the pooled data. |
 | `node.worth()` | How many observations the estimate is worth. |
@@ -131,6 +132,10 @@ Its **interval** goes by that worth, and by `z`, the confidence's two-sided norm
 
 **Averages assume one deviation for the whole tree.** So a node whose values vary more than the
 others' gets too narrow an interval, and one whose values vary less gets too wide a one.
+
+A **cautious ranking** goes by the low ends, from the highest down, or for `:lowest_first` by the
+high ends, from the lowest up. Its ties, its least count and the nodes that it leaves out are those
+of any ranking.
 
 ## How good an estimated strength is
 

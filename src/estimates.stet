@@ -1,7 +1,7 @@
 // The estimates for a whole tree, and a view of one node's.
 
 import ./blending { Fraction, Strength, blend, is_blend_of, is_part_of, own_weight, part_of }
-import ./confidence { Confidence, normal_quantile }
+import ./confidence { Confidence, Quantile, normal_quantile }
 import ./evidence { Count, Evidence, Value }
 import ./hierarchy { Hierarchy, Id, is_rising, root }
 import ./interval { Deviation, Interval }
@@ -109,6 +109,7 @@ pub fn Estimates.all(self) -> List<Estimate<E>> {
 pub type Order = highest_first | lowest_first
 
 const default_least_count = 5
+const default_confidence = 0.95
 
 // Returns the nodes at a level that have at least `least_count` observations, in order of their
 // estimates. Of two that tie, the one with more data comes first, and then the one that was added
@@ -119,35 +120,53 @@ pub fn Estimates.ranked(
   order: Order,
   least_count: Count = default_least_count,
 ) -> List<Estimate<E>> {
-  claim every node in result {
-    node.is_from(self) and node.level() == level and node.evidence().count() >= least_count
-  }
+  claim @are_those_with(least_count, level, result)
+  claim is_in_order(result, order, node => node.value())
 
-  claim every id, node in @hierarchy.nodes {
-    if node.level == level and @pooled[id].count() >= least_count {
-      any listed in result { listed.id == id }
-    }
-  }
+  @ranked_by(level, order, least_count, node => node.value())
+}
 
-  claim every later in 0..result.size {
-    every earlier in 0..later { result[earlier].beats(result[later], order) }
+// The same, but by the ends of their intervals: the low ends if the highest is first, and the high
+// ends if the lowest is.
+pub fn Estimates.ranked_cautiously(
+  self,
+  level: Int,
+  order: Order,
+  confidence: Confidence = default_confidence,
+  least_count: Count = default_least_count,
+) -> List<Estimate<E>> {
+  z = normal_quantile(confidence)
+  match order {
+    :highest_first => @ranked_by(level, order, least_count, node => node.interval_at(z).low)
+    :lowest_first => @ranked_by(level, order, least_count, node => node.interval_at(z).high)
   }
+}
+
+fn Estimates.ranked_by(
+  self,
+  level: Int,
+  order: Order,
+  least_count: Count,
+  score: fn(Estimate<E>) -> F64,
+) -> List<Estimate<E>> {
+  claim @are_those_with(least_count, level, result)
+  claim is_in_order(result, order, score)
 
   var nodes = @all().filter(node => node.level() == level and node.has_at_least(least_count))
   prove every later in 0..nodes.size {
     every earlier in 0..later { nodes[earlier].id < nodes[later].id }
   }
 
-  nodes.sort_by(node => node.rank_key(order))
+  nodes.sort_by(node => node.rank_key(order, score))
   prove every later in 0..nodes.size {
     every earlier in 0..later {
-      not (nodes[later].rank_key(order) < nodes[earlier].rank_key(order))
+      not (nodes[later].rank_key(order, score) < nodes[earlier].rank_key(order, score))
     }
   }
 
   prove every later in 0..nodes.size {
     every earlier in 0..later {
-      nodes[earlier].rank_key(order) < nodes[later].rank_key(order)
+      nodes[earlier].rank_key(order, score) < nodes[later].rank_key(order, score)
         or nodes[earlier].id < nodes[later].id
     }
   }
@@ -155,7 +174,7 @@ pub fn Estimates.ranked(
   nodes
 }
 
-// Returns the nodes at a level that its ranking leaves out, in the order that they were added.
+// Returns the nodes at a level that its rankings leave out, in the order that they were added.
 pub fn Estimates.left_out(
   self,
   level: Int,
@@ -178,10 +197,10 @@ pub fn Estimates.left_out(
 
 fn Estimate.has_at_least(self, count: Count) -> Bool { @evidence().count() >= count }
 
-fn Estimate.rank_key(self, order: Order) -> (F64, Int) {
+fn Estimate.rank_key(self, order: Order, score: fn(Estimate<E>) -> F64) -> (F64, Int) {
   value = match order {
-    :highest_first => -@value()
-    :lowest_first => @value()
+    :highest_first => -score(self)
+    :lowest_first => score(self)
   }
 
   (value, -@evidence().count())
@@ -214,11 +233,13 @@ pub fn Estimate.value(self) -> F64 { @estimates.values[@id] }
 // How many observations the estimate is worth.
 pub fn Estimate.worth(self) -> F64 { @estimates.worths[@id] }
 
-const default_confidence = 0.95
-
 // The range that the node's true rate or average probably lies in.
 pub fn Estimate.interval(self, confidence: Confidence = default_confidence) -> Interval {
-  E.interval(@value(), @worth(), @estimates.deviation, normal_quantile(confidence))
+  @interval_at(normal_quantile(confidence))
+}
+
+fn Estimate.interval_at(self, z: Quantile) -> Interval {
+  E.interval(@value(), @worth(), @estimates.deviation, z)
 }
 
 // The rate or average of the node's own data, or none if it has no data.
@@ -299,9 +320,41 @@ pub fn Estimate.shares(self) -> List<Share<E>> {
   shares
 }
 
-spec fn Estimate.beats(self, other: Estimate<E>, order: Order) -> Bool {
-  if @value() != other.value() {
-    return (@value() > other.value()) == (order == :highest_first)
+// Whether `nodes` has just those at a level that have at least `least_count` observations.
+spec fn Estimates.are_those_with(
+  self,
+  least_count: Count,
+  level: Int,
+  nodes: [Estimate<E>],
+) -> Bool {
+  every node in nodes {
+    node.is_from(self) and node.level() == level and node.evidence().count() >= least_count
+  }
+    and every id, node in @hierarchy.nodes {
+      if node.level == level and @pooled[id].count() >= least_count {
+        any listed in nodes { listed.id == id }
+      }
+    }
+}
+
+spec fn is_in_order<E: Evidence>(
+  nodes: [Estimate<E>],
+  order: Order,
+  score: fn(Estimate<E>) -> F64,
+) -> Bool {
+  every later in 0..nodes.size {
+    every earlier in 0..later { nodes[earlier].beats(nodes[later], order, score) }
+  }
+}
+
+spec fn Estimate.beats(
+  self,
+  other: Estimate<E>,
+  order: Order,
+  score: fn(Estimate<E>) -> F64,
+) -> Bool {
+  if score(self) != score(other) {
+    return (score(self) > score(other)) == (order == :highest_first)
   }
 
   if @evidence().count() != other.evidence().count() {

@@ -104,7 +104,11 @@ fn Twins.expect_agreement(self, choices: [Choice; 3]) {
 
   for level in -1..=@tree.depth() + 1 {
     for least_count in @least_counts(level) {
-      for order in Order.all { @expect_ranking(estimates, level, order, least_count) }
+      for order in Order.all {
+        @expect_ranking(estimates, level, order, least_count)
+        @expect_cautious_ranking(estimates, level, order, least_count)
+      }
+
       expect estimates.left_out(level, least_count).map(node => node.path())
         == @model.left_out(level, least_count)
     }
@@ -188,6 +192,25 @@ fn Twins.expect_ranking(self, estimates: Estimates<E>, level: Int, order: Order,
   values = paths.map(path => estimates.get(path)?.value() else panic("the tree has lost {path}"))
   expected = @model.ranked(paths, values, is_highest_first: order == :highest_first)
   expect estimates.ranked(level, order, least_count).map(node => node.path()) == expected
+}
+
+// And this goes by its intervals.
+fn Twins.expect_cautious_ranking(
+  self,
+  estimates: Estimates<E>,
+  level: Int,
+  order: Order,
+  least_count: Int,
+) {
+  paths = @model.with_enough_data(level, least_count)
+  ends = paths.map(path => {
+    interval = estimates.get(path)?.interval(0.8) else panic("the tree has lost {path}")
+    if order == :highest_first { interval.low } else { interval.high }
+  })
+
+  expected = @model.ranked(paths, ends, is_highest_first: order == :highest_first)
+  expect estimates.ranked_cautiously(level, order, 0.8, least_count).map(node => node.path())
+    == expected
 }
 
 test "a tree of rates agrees with the model" (rows: List<CountsRow>, choices: [Choice; 3]) {
