@@ -74,6 +74,7 @@ node, and the root's is `[]`. The root is at level 0, and leaves may be at any l
 | `node.value()`, `observed()`, `evidence()` | The estimate, the raw value if there is one, and the pooled data. |
 | `node.worth()` | How many observations the estimate is worth. |
 | `node.interval()`, `interval(0.8)` | A `low` and a `high` end, at a confidence from 0.5 to 0.9999. The default is 0.95. |
+| `node.verdict(0.07)` | `:above`, `:below`, `:unclear` or `:too_little_data`, against a target. It also takes a `confidence` and a `least_count`. |
 | `node.shares()` | A `source` and a `fraction` for the node itself, and then for each ancestor. |
 | `node.name()`, `path()`, `level()`, `parent()`, `children()` | Where the node is. |
 
@@ -136,6 +137,10 @@ others' gets too narrow an interval, and one whose values vary less gets too wid
 A **cautious ranking** goes by the low ends, from the highest down, or for `:lowest_first` by the
 high ends, from the lowest up. Its ties, its least count and the nodes that it leaves out are those
 of any ranking.
+
+A **verdict** against a target is `:too_little_data` if the node is under the least count. Otherwise
+it's `:above` if the low end is above the target, `:below` if the high end is below it, and
+`:unclear` if neither is, as when an end equals the target.
 
 ## How good an estimated strength is
 
@@ -272,5 +277,5 @@ Other tests cover:
 ## What's checked at run time
 
 Indexes and ranges are, where they aren't proved, so a negative strength or least count panics, and
-so does a confidence outside 0.5 to 0.9999. Test one from outside with `Strength.of(number)`,
-`Count.of(number)` or `Confidence.of(number)`.
+so does a confidence outside 0.5 to 0.9999, or a target that's NaN. Test one from outside with
+`Strength.of(number)`, `Count.of(number)`, `Confidence.of(number)` or `Target.of(number)`.

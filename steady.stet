@@ -35,3 +35,5 @@ pub type Fraction = blending.Fraction
 pub type Order = estimates.Order
 pub type Confidence = confidence.Confidence
 pub type Interval = interval.Interval
+pub type Target = estimates.Target
+pub type Verdict = estimates.Verdict

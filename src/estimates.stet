@@ -242,6 +242,22 @@ fn Estimate.interval_at(self, z: Quantile) -> Interval {
   E.interval(@value(), @worth(), @estimates.deviation, z)
 }
 
+pub type Target = F64 where not it.is_nan()
+
+pub type Verdict = too_little_data | above | below | unclear
+
+// Says whether the node's whole interval is on one side of the target.
+pub fn Estimate.verdict(
+  self,
+  target: Target,
+  confidence: Confidence = default_confidence,
+  least_count: Count = default_least_count,
+) -> Verdict {
+  if not @has_at_least(least_count) { return :too_little_data }
+  interval = @interval(confidence)
+  if interval.low > target { :above } else if interval.high < target { :below } else { :unclear }
+}
+
 // The rate or average of the node's own data, or none if it has no data.
 pub fn Estimate.observed(self) -> F64? { @evidence().observed() }
 
