@@ -34,17 +34,17 @@ That prints:
 
 demo/main.stet is a longer example, which prints:
 
-    Shop            Returns  Sales  Observed  Estimate
-    South/Brighton      395   3300     12.0%     11.9%
-    South/Rye             0      9      0.0%     11.0%
-    South/Dover          70    800      8.8%      9.7%
-    North/York          141   1900      7.4%      7.1%
-    North/Leeds         228   4100      5.6%      5.6%
-    North/Hull           52   1150      4.5%      5.0%
+    Shop            Returns  Sales  Observed  Estimate    95% interval  Against the country's 7.9%
+    South/Brighton      395   3300     12.0%     11.9%  10.9% to 12.9%  above
+    South/Rye             0      9      0.0%     11.0%   8.4% to 14.2%  above
+    South/Dover          70    800      8.8%      9.7%   8.2% to 11.5%  above
+    North/York          141   1900      7.4%      7.1%   6.1% to  8.2%  unclear
+    North/Leeds         228   4100      5.6%      5.6%   5.0% to  6.3%  below
+    North/Hull           52   1150      4.5%      5.0%   4.0% to  6.1%  below
 
-    Too little data  Returns  Sales  Observed  Estimate
-    North/Whitby           1      2     50.0%      6.1%
-    South/Hove             0      0         -     11.2%
+    Too little data  Returns  Sales  Observed  Estimate   95% interval  Against the country's 7.9%
+    North/Whitby           1      2     50.0%      6.1%  4.3% to  8.7%  too little data
+    South/Hove             0      0         -     11.2%  8.6% to 14.4%  too little data
 
     Whitby's estimate of 6.1% comes from:
         0.4%  North/Whitby
@@ -140,7 +140,9 @@ of any ranking.
 
 A **verdict** against a target is `:too_little_data` if the node is under the least count. Otherwise
 it's `:above` if the low end is above the target, `:below` if the high end is below it, and
-`:unclear` if neither is, as when an end equals the target.
+`:unclear` if neither is, as when an end equals the target. It's about the estimate, and not the node's
+own data alone. So in the demo, Rye is above the country's rate with no returns in 9 sales, since
+nearly all of its estimate comes from the South.
 
 ## How good an estimated strength is
 

@@ -1,7 +1,7 @@
 // Ranks some shops by how many of their sales are returned, lists those with too few sales to rank,
-// and explains a tiny one's estimate.
+// compares each with the whole country, and explains a tiny one's estimate.
 
-import steady { Counts, Estimate, Tree }
+import steady { Counts, Estimate, Tree, Verdict }
 import unicode
 
 data Shop { region: Str, name: Str, returns: Int, sales: Int }
@@ -25,20 +25,47 @@ fn main() {
 
   estimates = tree.estimate()
 
-  print_shops("Shop", estimates.ranked(2, :highest_first))
-  print_shops("Too little data", estimates.left_out(2))
+  country = estimates.root().value()
+  print_shops("Shop", estimates.ranked(2, :highest_first), country)
+  print_shops("Too little data", estimates.left_out(2), country)
   print_shares(estimates.get(["North", "Whitby"]) else panic("Whitby is one of the shops"))
 }
 
-fn print_shops(heading: Str, nodes: [Estimate<Counts>]) {
-  var rows: List<List<Text>> = [[heading, "Returns", "Sales", "Observed", "Estimate"]]
+fn print_shops(heading: Str, nodes: [Estimate<Counts>], country: F64) {
+  var rows: List<List<Text>> = [
+    [
+      heading,
+      "Returns",
+      "Sales",
+      "Observed",
+      "Estimate",
+      "95% interval",
+      "Against the country's {percent(country)}",
+    ],
+  ]
   for shop in nodes {
     counts = shop.evidence()
     observed = shop.observed().map(percent) else "-"
-    rows.push([label(shop), "{counts.hits}", "{counts.trials}", observed, percent(shop.value())])
+    interval = shop.interval()
+    rows.push([
+      label(shop),
+      "{counts.hits}",
+      "{counts.trials}",
+      observed,
+      percent(shop.value()),
+      "{percent(interval.low)} to {percent(interval.high).pad_start(5)}",
+      describe(shop.verdict(country)),
+    ])
   }
 
-  Console.print(unicode.format_table(rows, [:left, :right, :right, :right, :right]))
+  Console.print(unicode.format_table(rows, [:left, :right, :right, :right, :right, :right, :left]))
+}
+
+table describe(verdict: Verdict) -> Str {
+  :above           => "above"
+  :below           => "below"
+  :unclear         => "unclear"
+  :too_little_data => "too little data"
 }
 
 fn print_shares(shop: Estimate<Counts>) {
