@@ -144,6 +144,38 @@ it's `:above` if the low end is above the target, `:below` if the high end is be
 own data alone. So in the demo, Rye is above the country's rate with no returns in 9 sales, since
 nearly all of its estimate comes from the South.
 
+## How often an interval holds the truth
+
+This is how often 95% intervals held the true value, with estimated strengths, on 24,000 simulated
+shops for each row. A shop has 1 to 1,000 observations, and half have under 30. A weaker true
+strength means that shops differ more, and regions are drawn at five times the shops' strength.
+
+| Data | Regions and shops | True strength | Shops under 30 | 30 to 299 | 300 or more | Regions |
+|-|-|-|-|-|-|-|
+| Rates near 20% | 4 of 300 | 40 | 93% | 94% | 95% | 94% |
+| Rates near 20% | 200 of 6 | 40 | 90% | 93% | 95% | 95% |
+| Rates near 20% | 600 of 2 | 40 | 91% | 93% | 94% | 95% |
+| Rates near 20% | 600 of 2 | 3 | 79% | 91% | 93% | 91% |
+| Rates near 20% | 1 of 3 | 40 | 84% | 86% | 91% | 93% |
+| Rates near 20% | 1 of 3 | 3 | 64% | 83% | 91% | 95% |
+| Rates near 0.2% | 200 of 6 | 2,000 | 93% | 93% | 94% | 91% |
+| Rates near 0.2% | 200 of 6 | 200 | 66% | 69% | 74% | 83% |
+| Rates near 0.2% | 1 of 20 | 200 | 75% | 75% | 79% | 94% |
+| Averages | 4 of 300 | 40 | 95% | 95% | 95% | 95% |
+| Averages | 200 of 6 | 40 | 91% | 94% | 95% | 95% |
+| Averages | 600 of 2 | 40 | 93% | 93% | 94% | 95% |
+| Averages | 1 of 3 | 40 | 85% | 88% | 91% | 93% |
+| Averages | 1 of 3 | 3 | 68% | 88% | 93% | 93% |
+
+So intervals are too narrow for **small nodes with few siblings,** above all if the siblings differ
+widely. They also miss often for **rare rates that differ several times over,** at any of these
+sizes, and even if the true strength is supplied. Nearly every miss there is a low end that's too
+high, so trust `:above` less than `:below`.
+
+**Among many verdicts, some are wrong by chance,** and nothing corrects for how many you ask for. In
+the second row, 5,164 shops were called above or below 20%, and 46 of them were on the other side.
+Raise the confidence if a wrong one is costly.
+
 ## How good an estimated strength is
 
 These are for 1,200 simulated shops, with 1 to 1,000 trials or 1 to 100 measurements each, and most

@@ -66,19 +66,23 @@ pub fn drawn_averages(
 // by their sizes.
 pub data World<E: Evidence> { tree: Tree<E>, regions: List<F64>, shops: List<F64> }
 
-// 200 regions of six shops each. `around` draws a true value with a strength, and `observe` draws
+// The size of a chain of shops, and the whole country's true rate or average.
+pub data Chain { regions: Int = 200, shops_in_each: Int = 6, center: F64 = 0.2 }
+
+// `around` draws a true value with a strength, and `observe` draws
 // some observations of one.
 fn drawn_world<E: Evidence, F>(
   seed: Int,
   strengths: [F64; 2],
+  chain: Chain,
   around: fn(edit Rng, F64, F64) -> F64,
   observe: fn(edit Rng, F64, Int) -> E fails F,
 ) -> World<E> {
   var rng = random.new(seed), world = World { tree: Tree<E>.new(), regions: [], shops: [] }
-  for region in 0..200 {
-    center = around(edit rng, 0.2, strengths[0])
+  for region in 0..chain.regions {
+    center = around(edit rng, chain.center, strengths[0])
     var sum = 0.0, count = 0
-    for shop in 0..6 {
+    for shop in 0..chain.shops_in_each {
       truth = around(edit rng, center, strengths[1])
       size = draw_size(edit rng, 1000.0)
       world.tree.add(["{region}", "{shop}"], observe(edit rng, truth, size))
@@ -93,9 +97,8 @@ fn drawn_world<E: Evidence, F>(
   world
 }
 
-// The whole country's rate is 0.2.
-pub fn world_of_rates(seed: Int, strengths: [F64; 2]) -> World<Counts> {
-  drawn_world(seed, strengths, draw_beta, (edit rng, rate, trials) => {
+pub fn world_of_rates(seed: Int, strengths: [F64; 2], chain: Chain = Chain {}) -> World<Counts> {
+  drawn_world(seed, strengths, chain, draw_beta, (edit rng, rate, trials) => {
     var hits = 0
     for _ in 0..trials {
       if rng.chance(rate) { hits += 1 }
@@ -105,9 +108,13 @@ pub fn world_of_rates(seed: Int, strengths: [F64; 2]) -> World<Counts> {
   })
 }
 
-// The whole country's average is 0.2, and a measurement's variance is 1.
-pub fn world_of_averages(seed: Int, strengths: [F64; 2]) -> World<Measurements> {
-  drawn_world(seed, strengths, draw_normal, (edit rng, mean, count) => {
+// A measurement's variance is 1.
+pub fn world_of_averages(
+  seed: Int,
+  strengths: [F64; 2],
+  chain: Chain = Chain {},
+) -> World<Measurements> {
+  drawn_world(seed, strengths, chain, draw_normal, (edit rng, mean, count) => {
     Measurements(List.filled_by(count, _ => mean + rng.normal()))
   })
 }
@@ -124,7 +131,9 @@ fn draw_beta(edit rng: Rng, mean: F64, strength: F64) -> F64 {
 
 // Marsaglia and Tsang's method.
 fn draw_gamma(edit rng: Rng, shape: F64) -> F64 {
-  require shape >= 1.0
+  if shape < 1.0 {
+    return draw_gamma(edit rng, shape + 1.0) * rng.float().pow(1.0 / shape)
+  }
 
   scale = shape - 1.0 / 3.0
   loop {
