@@ -109,7 +109,8 @@ Leaving it out of the ranking doesn't give the others their pull back. Taking lo
 helps too.
 
 For a million leaves (bench/main.stet), building the tree and estimating it took about half a
-second, in about 500 MB. Estimating the strengths added 8 s for rates and 0.5 s for averages.
+second, in about 500 MB. Estimating the strengths added 8 s for rates and 0.5 s for averages. Giving
+every leaf an interval and ranking them cautiously took under half a second more.
 
 ## How sure an estimate is
 

@@ -32,6 +32,14 @@ fn time_stages<E: Evidence, F>(kind: Str, draw: fn(edit Rng, Int) -> E fails F) 
 
   estimates = tree.estimate([:fixed(50.0); 3])
   timed("{kind}: ranking", () => estimates.ranked(3, :highest_first)[0].path().join("/"))
+  timed(
+    "{kind}: all intervals",
+    () => "{estimates.all().count(node => node.interval().low > 0.0)} above 0",
+  )
+  timed(
+    "{kind}: cautious ranking",
+    () => estimates.ranked_cautiously(3, :highest_first)[0].path().join("/"),
+  )
   timed("{kind}: all shares", () => "{estimates.all().sum(node => node.shares().size)} shares")
 }
 
