@@ -214,5 +214,6 @@ fn use_every_call<E: Evidence>(
   node = estimates.get(path) else return
   _ = (node.path(), node.children(), node.shares())
   _ = estimates.ranked(node.level(), :highest_first, least_count)
+  _ = estimates.ranked_cautiously(node.level(), :highest_first, least_count: least_count)
   _ = estimates.left_out(node.level(), least_count)
 }

@@ -19,6 +19,7 @@ pub type Estimates<E: Evidence> {
   pub readonly strengths: List<Strength>,
 }
   claim @pooled.size == @hierarchy.nodes.size and @values.size == @pooled.size
+  claim @worths.size == @pooled.size
   claim @pooled[root].observed() == @values[root]
   claim every id in 1..@values.size {
     is_pulled(@values[id], @pooled[id].observed(), @values[@hierarchy.nodes[id].parent])
@@ -121,9 +122,13 @@ pub fn Estimates.ranked(
   least_count: Count = default_least_count,
 ) -> List<Estimate<E>> {
   claim @are_those_with(least_count, level, result)
-  claim is_in_order(result, order, node => node.value())
+  claim every later in 0..result.size {
+    every earlier in 0..later {
+      result[earlier].beats(result[later], order, result[earlier].value(), result[later].value())
+    }
+  }
 
-  @ranked_by(level, order, least_count, node => node.value())
+  @ranked_by(@values, level, order, least_count)
 }
 
 // The same, but by the ends of their intervals: the low ends if the highest is first, and the high
@@ -135,38 +140,63 @@ pub fn Estimates.ranked_cautiously(
   confidence: Confidence = default_confidence,
   least_count: Count = default_least_count,
 ) -> List<Estimate<E>> {
-  z = normal_quantile(confidence)
-  match order {
-    :highest_first => @ranked_by(level, order, least_count, node => node.interval_at(z).low)
-    :lowest_first => @ranked_by(level, order, least_count, node => node.interval_at(z).high)
+  claim @are_those_with(least_count, level, result)
+  claim every later in 0..result.size {
+    every earlier in 0..later {
+      (first, second) = (result[earlier].interval(confidence), result[later].interval(confidence))
+      match order {
+        :highest_first => result[earlier].beats(result[later], order, first.low, second.low)
+        :lowest_first => result[earlier].beats(result[later], order, first.high, second.high)
+      }
+    }
   }
+
+  z = normal_quantile(confidence)
+  ends = @all().map(node => match order {
+    :highest_first => node.interval_at(z).low
+    :lowest_first => node.interval_at(z).high
+  })
+
+  @ranked_by(ends, level, order, least_count)
 }
 
+// `scores` is indexed by a node's id.
 fn Estimates.ranked_by(
   self,
+  scores: [F64],
   level: Int,
   order: Order,
   least_count: Count,
-  score: fn(Estimate<E>) -> F64,
 ) -> List<Estimate<E>> {
+  proved require scores.size == @values.size and every score in scores { not score.is_nan() }
+
   claim @are_those_with(least_count, level, result)
-  claim is_in_order(result, order, score)
+  claim every later in 0..result.size {
+    every earlier in 0..later {
+      result[earlier].beats(
+        result[later],
+        order,
+        scores[result[earlier].id],
+        scores[result[later].id],
+      )
+    }
+  }
 
   var nodes = @all().filter(node => node.level() == level and node.has_at_least(least_count))
   prove every later in 0..nodes.size {
     every earlier in 0..later { nodes[earlier].id < nodes[later].id }
   }
 
-  nodes.sort_by(node => node.rank_key(order, score))
+  nodes.sort_by(node => node.rank_key(order, scores))
   prove every later in 0..nodes.size {
     every earlier in 0..later {
-      not (nodes[later].rank_key(order, score) < nodes[earlier].rank_key(order, score))
+      not (nodes[later].rank_key(order, scores) < nodes[earlier].rank_key(order, scores))
     }
   }
 
   prove every later in 0..nodes.size {
     every earlier in 0..later {
-      nodes[earlier].rank_key(order, score) < nodes[later].rank_key(order, score)
+      nodes[earlier].rank_key(order, scores) < nodes[later].rank_key(order, scores)
         or nodes[earlier].id < nodes[later].id
     }
   }
@@ -197,10 +227,10 @@ pub fn Estimates.left_out(
 
 fn Estimate.has_at_least(self, count: Count) -> Bool { @evidence().count() >= count }
 
-fn Estimate.rank_key(self, order: Order, score: fn(Estimate<E>) -> F64) -> (F64, Int) {
+fn Estimate.rank_key(self, order: Order, scores: [F64]) -> (F64, Int) {
   value = match order {
-    :highest_first => -score(self)
-    :lowest_first => score(self)
+    :highest_first => -scores[@id]
+    :lowest_first => scores[@id]
   }
 
   (value, -@evidence().count())
@@ -239,6 +269,8 @@ pub fn Estimate.interval(self, confidence: Confidence = default_confidence) -> I
 }
 
 fn Estimate.interval_at(self, z: Quantile) -> Interval {
+  claim result.low <= @value() <= result.high
+
   E.interval(@value(), @worth(), @estimates.deviation, z)
 }
 
@@ -353,25 +385,14 @@ spec fn Estimates.are_those_with(
     }
 }
 
-spec fn is_in_order<E: Evidence>(
-  nodes: [Estimate<E>],
-  order: Order,
-  score: fn(Estimate<E>) -> F64,
-) -> Bool {
-  every later in 0..nodes.size {
-    every earlier in 0..later { nodes[earlier].beats(nodes[later], order, score) }
-  }
-}
-
 spec fn Estimate.beats(
   self,
   other: Estimate<E>,
   order: Order,
-  score: fn(Estimate<E>) -> F64,
+  score: F64,
+  other_score: F64,
 ) -> Bool {
-  if score(self) != score(other) {
-    return (score(self) > score(other)) == (order == :highest_first)
-  }
+  if score != other_score { return (score > other_score) == (order == :highest_first) }
 
   if @evidence().count() != other.evidence().count() {
     return @evidence().count() > other.evidence().count()

@@ -49,4 +49,5 @@ pub trait Evidence: Plain + Copy {
 
   // The interval around an estimate that came from this kind of data.
   interval(estimate: Value, worth: Worth, deviation: Deviation?, z: Quantile) -> Interval
+    claim result.low <= estimate <= result.high
 }

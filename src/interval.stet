@@ -3,6 +3,8 @@
 // Each formula here is in a form whose rounding never puts the estimate outside its interval, and
 // never gives a smaller worth a narrower one.
 
+part interval_lemmas
+
 import ./confidence { Quantile }
 import ./evidence { Value }
 import ./worth { Worth }
@@ -13,16 +15,36 @@ pub type Rate = F64 where 0.0 <= it <= 1.0
 
 // Wilson's score interval, for a rate that was seen in `worth` trials.
 pub fn wilson_interval(rate: Rate, worth: Worth, z: Quantile) -> Interval {
+  claim 0.0 <= result.low <= rate <= result.high <= 1.0
+
   if worth == 0.0 { return Interval { low: 0.0, high: 1.0 } }
 
-  // The ends are the two solutions of (end - rate)² = noise * end * (1 - end).
-  noise = z * z / worth
+  // The ends are the two solutions of (end - rate)² = 2 * noise * end * (1 - end).
+  spread = spread_of(rate, noise_of(worth, z))
+  Interval { low: low_end(rate, spread), high: high_end(rate, spread) }
+}
+
+type Positive = F64 where it > 0.0
+
+fn noise_of(worth: Worth, z: Quantile) -> Positive { 0.5 * z * z / worth }
+
+fn spread_of(rate: Rate, noise: Positive) -> Positive {
+  noise + (noise * (noise + 2.0 * rate * (1.0 - rate))).sqrt()
+}
+
+fn low_end(rate: Rate, spread: Positive) -> F64 {
+  claim 0.0 <= result <= rate
+
+  if rate == 0.0 { 0.0 } else { rate / (1.0 + spread / rate) }
+}
+
+// `rate + rest` always rounds to exactly 1, so this never passes it. The prover can't follow that
+// rounding, so the result's range is checked.
+fn high_end(rate: Rate, spread: Positive) -> Rate {
+  claim result >= rate
+
   rest = 1.0 - rate
-  spread = (noise + (noise * (noise + 4.0 * rate * rest)).sqrt()) / 2.0
-  Interval {
-    low: if rate == 0.0 { 0.0 } else { rate / (1.0 + spread / rate) },
-    high: if rest == 0.0 { 1.0 } else { rate + rest / (1.0 + rest / spread) },
-  }
+  rate + rest / (1.0 + rest / spread)
 }
 
 // How much single values vary.
@@ -36,6 +58,8 @@ pub fn normal_interval(
   deviation: Deviation?,
   z: Quantile,
 ) -> Interval {
+  claim result.low <= average <= result.high
+
   margin = if deviation is some(known) and worth > 0.0 {
     z * (known / worth.sqrt())
   } else {
@@ -43,4 +67,8 @@ pub fn normal_interval(
   }
 
   Interval { low: average - margin, high: average + margin }
+}
+
+pub spec fn Interval.covers(self, other: Interval) -> Bool {
+  @low <= other.low and other.high <= @high
 }

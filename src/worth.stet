@@ -4,7 +4,7 @@ import math
 import ./blending { Strength }
 import ./evidence { Count, Evidence }
 
-pub type Worth = F64 where it >= 0.0
+pub type Worth = F64 where 0.0 <= it <= F64.max_value()
 
 // The worth of a node with `count` observations, whose parent's estimate is worth `parent`.
 pub fn worth_of(count: Count, strength: Strength, parent: Worth) -> Worth {
