@@ -4,7 +4,8 @@ Estimates a rate or an average for every node of a hierarchy, by blending the no
 with its ancestors', so that tiny groups stop topping the rankings. A shop with two sales and one
 return is pulled toward its region's rate, and rankings leave it out, as they do any node with fewer
 than 5 observations. A shop with just enough data
-[can still come first](#when-a-tiny-shop-still-comes-first).
+[can still come first](#when-a-tiny-shop-still-comes-first), so each estimate also says
+[how sure it is](#how-sure-an-estimate-is).
 
 Add it to your project with `stet add PATH_TO_THIS_FOLDER stats/steady`, and then:
 
@@ -222,8 +223,9 @@ strengths, and still has its estimate and shares. `left_out` lists these nodes, 
 show them as having too little data.
 
 **A shop with just enough data can still come first.** At a strength of 10, one with 2 returns in 5
-sales is ranked above two with 50 in 1,000. Raise the least count if 5 is too few for your data. The
-rest of this section is about a shop that's ranked, and its examples have a least count of 0.
+sales is ranked above two with 50 in 1,000. Raise the least count if 5 is too few for your data, or
+rank cautiously. The rest of this section is about a shop that's ranked by its estimate, and its
+examples have a least count of 0.
 
 Start from the estimate of the shop's nearest ancestor that has other data too. The shop's `n`
 observations move it from there toward its own observed value, by this part of the way:
@@ -284,22 +286,35 @@ Results:
   what the earlier ones left, to within 2e-15. They're decimals with 15 places.
 - A ranking has just those of its level's nodes that reach the least count, once each. They're in
   order of their estimates, then of their amount of data, and then of when they were added.
+- A cautious ranking has the same nodes, in order of their intervals' low ends or high ends, with
+  the same ties.
 - Unless you give a least count, no ranking has a node with fewer than 5 observations.
 - `left_out` has just the level's other nodes, once each, in the order that they were added. So at
   one least count, each node of a level is either ranked or left out, and never both.
 
+Intervals and verdicts:
+- Every interval contains its estimate and has no NaN, even after rounding, and a rate's low end is
+  at least 0. That its high end is at most 1 is checked on every call.
+- A node with no data has an interval that covers all of its parent's.
+- A verdict is `:too_little_data` just when the node is under the least count, which is 5 unless you
+  give another. Otherwise it's `:above` just when the low end is above the target, and `:below` just
+  when the high end is below it. So it never puts a node on the other side from its estimate.
+
 ## What's only tested
 
 Generated trees of rates and of averages are compared with a plain model (tests/model.tests), which
-has only a list of rows and the formula above. That also covers these, which aren't proved:
+has only a list of rows and the formulas above. That also covers these, which aren't proved:
 - Just what the observed values are: a rate's division, and a pooled average.
 - That the shares rebuild the estimate, to within rounding.
 - The formula beyond the limits of its proof, on huge and tiny averages.
+- Just what the worths, their cap, the deviation and the ends of the intervals are.
 
 Other tests cover:
+- That `z` is right to within 1e-9, at 50,000 confidences.
+- How often intervals hold the truth, for each row of that table.
 - When a tiny shop comes first: the formula for its reach, and each example above.
 - Estimated strengths, on simulated data whose true strength is known, with 100 draws for each row
-  of the first table, and 21 for each of the second. Apart from the least strength of 1 above,
+  of their first table, and 21 for each of the second. Apart from the least strength of 1 above,
   nothing is proved about which strength is chosen.
 - That equal values have a deviation of 0 however they're added, that a raised strength is exactly
   1, and that other strengths aren't raised.
@@ -307,7 +322,7 @@ Other tests cover:
   can't show a difference don't change it.
 - Pooled averages and standard deviations, against exact sums.
 - Which reason a refusal gives.
-- That extreme counts, values and depths don't cause a panic.
+- That extreme counts, values, strengths and depths don't cause a panic.
 
 ## What's checked at run time
 

@@ -1,8 +1,12 @@
 // This file is only here for its proofs, and the package's users can't import it. It states the
 // rules in terms of what they can call, for both kinds of evidence.
 
-import ./steady { Count, Counts, Estimate, Estimates, Evidence, Measurements, Order, Pull, Tree }
+import ./steady {
+  Confidence, Count, Counts, Estimate, Estimates, Evidence, Measurements, Order, Pull, Target, Tree,
+}
 import ./src/blending { is_blend_of, is_modest, is_weight_of, own_weight }
+import ./src/confidence { normal_quantile }
+import ./src/interval
 
 pub proof fn rates_keep_the_rules(node: Estimate<Counts>) {
   claim lies_between(node)
@@ -33,16 +37,28 @@ pub proof fn small_averages_stay_behind(
 
 // Unless the caller asks for it, no ranking has a node with fewer than 5 observations, whatever the
 // other nodes and the strengths are.
-pub proof fn no_tiny_rate_is_ranked(estimates: Estimates<Counts>, level: Int, order: Order) {
+pub proof fn no_tiny_rate_is_ranked(
+  estimates: Estimates<Counts>,
+  level: Int,
+  order: Order,
+  confidence: Confidence,
+) {
   claim every node in estimates.ranked(level, order) { node.evidence().trials >= 5 }
+  claim every node in estimates.ranked_cautiously(level, order, confidence) {
+    node.evidence().trials >= 5
+  }
 }
 
 pub proof fn no_tiny_average_is_ranked(
   estimates: Estimates<Measurements>,
   level: Int,
   order: Order,
+  confidence: Confidence,
 ) {
   claim every node in estimates.ranked(level, order) { node.evidence().count >= 5 }
+  claim every node in estimates.ranked_cautiously(level, order, confidence) {
+    node.evidence().count >= 5
+  }
 }
 
 // Each node of a level is either ranked or left out, and never both. Each call has its own claim
@@ -51,6 +67,7 @@ pub proof fn no_rate_goes_missing(
   estimates: Estimates<Counts>,
   level: Int,
   order: Order,
+  confidence: Confidence,
   least_count: Count,
 ) {
   claim is_split(
@@ -60,12 +77,16 @@ pub proof fn no_rate_goes_missing(
     estimates.left_out(level, least_count),
   )
   claim is_split(estimates.all(), level, estimates.ranked(level, order), estimates.left_out(level))
+  claim if estimates.ranked_cautiously(level, order, confidence, least_count) returns ranked {
+    is_split(estimates.all(), level, ranked, estimates.left_out(level, least_count))
+  }
 }
 
 pub proof fn no_average_goes_missing(
   estimates: Estimates<Measurements>,
   level: Int,
   order: Order,
+  confidence: Confidence,
   least_count: Count,
 ) {
   claim is_split(
@@ -75,6 +96,84 @@ pub proof fn no_average_goes_missing(
     estimates.left_out(level, least_count),
   )
   claim is_split(estimates.all(), level, estimates.ranked(level, order), estimates.left_out(level))
+  claim if estimates.ranked_cautiously(level, order, confidence, least_count) returns ranked {
+    is_split(estimates.all(), level, ranked, estimates.left_out(level, least_count))
+  }
+}
+
+// These comparisons are false for NaN.
+pub proof fn a_rate_is_in_its_interval(node: Estimate<Counts>, confidence: Confidence) {
+  claim if node.interval(confidence) returns ends {
+    0.0 <= ends.low <= node.value() <= ends.high <= 1.0
+  }
+}
+
+pub proof fn an_average_is_in_its_interval(node: Estimate<Measurements>, confidence: Confidence) {
+  claim if node.interval(confidence) returns ends { ends.low <= node.value() <= ends.high }
+}
+
+// A node with no data never has a narrower interval than its parent.
+pub proof fn no_rate_is_surer_without_data(node: Estimate<Counts>, confidence: Confidence) {
+  claim if node.evidence().trials == 0
+      and node.parent() is some(parent)
+      and node.interval(confidence) returns own
+      and parent.interval(confidence) returns parents {
+    own.covers(parents)
+  }
+
+  parent = node.parent() else return
+  if node.evidence().trials == 0
+      and 0.0 <= node.value() <= 1.0
+      and normal_quantile(confidence) returns z {
+    interval.less_worth_never_narrows_a_rate(node.value(), node.worth(), parent.worth(), z)
+  }
+}
+
+pub proof fn no_average_is_surer_without_data(
+  node: Estimate<Measurements>,
+  confidence: Confidence,
+) {
+  claim if node.evidence().count == 0
+      and node.parent() is some(parent)
+      and node.interval(confidence) returns own
+      and parent.interval(confidence) returns parents {
+    own.covers(parents)
+  }
+
+  parent = node.parent() else return
+  if node.evidence().count == 0 and normal_quantile(confidence) returns z {
+    interval.less_worth_never_narrows_an_average(
+      node.value(),
+      node.worth(),
+      parent.worth(),
+      node.deviation(),
+      z,
+    )
+  }
+}
+
+// Unless the caller asks for it, no node with fewer than 5 observations is called above or below a
+// target. Nor is any node ever put on the other side of a target from its estimate.
+pub proof fn no_rate_is_misjudged(
+  node: Estimate<Counts>,
+  target: Target,
+  confidence: Confidence,
+  least_count: Count,
+) {
+  claim if node.evidence().trials < 5 { node.verdict(target, confidence) == :too_little_data }
+  claim if node.verdict(target, confidence, least_count) == :above { node.value() > target }
+  claim if node.verdict(target, confidence, least_count) == :below { node.value() < target }
+}
+
+pub proof fn no_average_is_misjudged(
+  node: Estimate<Measurements>,
+  target: Target,
+  confidence: Confidence,
+  least_count: Count,
+) {
+  claim if node.evidence().count < 5 { node.verdict(target, confidence) == :too_little_data }
+  claim if node.verdict(target, confidence, least_count) == :above { node.value() > target }
+  claim if node.verdict(target, confidence, least_count) == :below { node.value() < target }
 }
 
 // With estimated strengths, where no node at a level has values that differ, the level's strength
@@ -180,7 +279,7 @@ proof fn compare_blends<E: Evidence>(small: Estimate<E>, large: Estimate<E>) {
 }
 
 // A generic function's own claims are proved for the types that it's called with. These calls bring
-// in those about pooling, refusals, paths, shares and rankings.
+// in those about pooling, refusals, paths, shares, verdicts and rankings.
 pub fn use_counts(
   edit tree: Tree<Counts>,
   path: [Str],
@@ -212,7 +311,7 @@ fn use_every_call<E: Evidence>(
   tree.add(path, evidence)
   estimates = tree.estimate(pulls)
   node = estimates.get(path) else return
-  _ = (node.path(), node.children(), node.shares())
+  _ = (node.path(), node.children(), node.shares(), node.verdict(0.0, least_count: least_count))
   _ = estimates.ranked(node.level(), :highest_first, least_count)
   _ = estimates.ranked_cautiously(node.level(), :highest_first, least_count: least_count)
   _ = estimates.left_out(node.level(), least_count)

@@ -19,10 +19,14 @@ pub type Estimates<E: Evidence> {
   pub readonly strengths: List<Strength>,
 }
   claim @pooled.size == @hierarchy.nodes.size and @values.size == @pooled.size
-  claim @worths.size == @pooled.size
   claim @pooled[root].observed() == @values[root]
   claim every id in 1..@values.size {
     is_pulled(@values[id], @pooled[id].observed(), @values[@hierarchy.nodes[id].parent])
+  }
+
+  claim @worths.size == @values.size
+  claim every id in 1..@worths.size {
+    if @pooled[id].count() == 0 { @worths[id] <= @worths[@hierarchy.nodes[id].parent] }
   }
 
   claim @strengths.size == @hierarchy.depth
@@ -257,6 +261,9 @@ pub spec fn Estimate.is_sibling_of(self, other: Estimate<E>) -> Bool {
 // The strength at the node's level. Nothing pulls on the root.
 pub spec fn Estimate.strength(self) -> Strength { @estimates.strengths.get(@level() - 1) else 0.0 }
 
+// The deviation that the node's interval goes by.
+pub spec fn Estimate.deviation(self) -> F64? { @estimates.deviation }
+
 // The estimated rate or average.
 pub fn Estimate.value(self) -> F64 { @estimates.values[@id] }
 
@@ -285,6 +292,12 @@ pub fn Estimate.verdict(
   confidence: Confidence = default_confidence,
   least_count: Count = default_least_count,
 ) -> Verdict {
+  spec has_enough = @evidence().count() >= least_count
+
+  claim (result == :too_little_data) == not has_enough
+  claim if has_enough { (result == :above) == (@interval(confidence).low > target) }
+  claim if has_enough { (result == :below) == (@interval(confidence).high < target) }
+
   if not @has_at_least(least_count) { return :too_little_data }
   interval = @interval(confidence)
   if interval.low > target { :above } else if interval.high < target { :below } else { :unclear }

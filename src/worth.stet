@@ -8,6 +8,8 @@ pub type Worth = F64 where 0.0 <= it <= F64.max_value()
 
 // The worth of a node with `count` observations, whose parent's estimate is worth `parent`.
 pub fn worth_of(count: Count, strength: Strength, parent: Worth) -> Worth {
+  claim if count == 0 { result <= parent }
+
   if parent == 0.0 or strength == F64.infinity() { return parent }
   if strength == 0.0 { return F64(count) }
 
