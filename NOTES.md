@@ -1,7 +1,12 @@
 # Notes
 
 ## Open questions about the spec
-None.
+- **May a shop be called above a target that its own data is below?** It may, as the ticket's rule
+  goes by the interval alone. In the demo, Rye has no returns in 9 sales and is above the country's
+  rate, because its region is.
+- **May a node be worth more observations than the whole tree has?** It may, by the ticket's
+  formula, which counts a node's data again in its parent's worth. The only shop in a tree of 100
+  sales is worth 119 at an estimated strength, so its interval is narrower than the root's.
 
 ## Rules that must always hold
 1. An estimate lies between the node's own observed value and its parent's estimate.

@@ -123,7 +123,9 @@ observations at or under it and a strength of `k` has
 At a supplied strength of infinity, a node is worth what its parent is. If `n` and `k` are both 0,
 or its parent's worth is 0, its worth is 0. An estimated strength is rough, so here only, even if
 it's infinite, it's capped at a quarter of the square root of the sum of the squared counts of its
-level's nodes. A supplied one is never capped.
+level's nodes. A supplied one is never capped. A node's data counts in its parent's worth too, so
+one that has most of that data can be worth more than its parent: an only child with 100
+observations is worth 119 at an estimated strength.
 
 Its **interval** goes by that worth, and by `z`, the confidence's two-sided normal quantile.
 - For a rate, it's Wilson's score interval, with the estimate as the rate and the worth as the

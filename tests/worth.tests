@@ -59,3 +59,7 @@ test "a level with no data has a cap of 0, so it's worth nothing unless its stre
   expect worth(tree.estimate([:fixed(100.0), :estimated]), "b/new") == "0.000"
   expect worth(tree.estimate([:fixed(100.0), :fixed(50.0)]), "b/new") == "25.000"
 }
+
+test "an only child's data counts in its parent's worth too" {
+  expect worth(rates_of([("only", 5, 100)]).estimate(), "only") == "119.048"
+}
