@@ -1,3 +1,5 @@
+import random
+
 test "Wilson's interval reaches 0 or 1 exactly, if the rate does" (worth: Worth, z: Quantile) {
   expect wilson_interval(0.0, worth, z).low == 0.0 and wilson_interval(1.0, worth, z).high == 1.0
 }
@@ -5,6 +7,14 @@ test "Wilson's interval reaches 0 or 1 exactly, if the rate does" (worth: Worth,
 test "a worth that's next to nothing gives a rate the whole range" {
   interval = wilson_interval(each(0.0, 5e-324, 0.3, 1.0), each(0.0, 5e-324, 1e-200), 2.0)
   expect interval == Interval { low: 0.0, high: 1.0 }
+}
+
+test "and its high end is then exactly 1, however the rest of the rate rounds" {
+  var rng = random.new(1)
+  for _ in 0..100_000 {
+    rate = rng.float() / F64(rng.between(1, 1 << rng.between(1, 60)))
+    expect wilson_interval(rate, 1e-200, 2.0).high == 1.0
+  }
 }
 
 // With so many trials, one hit gives the interval for a Poisson count, which is 3 ± √8 at a z of 2.
