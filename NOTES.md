@@ -32,7 +32,7 @@
 
 ## Other rules
 - The only kinds of evidence are hits out of trials, and measurements. Callers can't add their own.
-- In either ranking, a tie goes to the node with more data, and then to the one that was added first.
+- In either ranking, a tie goes to the node with more data, and then to the one added first.
 - Names are compared exactly as they're spelled, and may be empty or contain a slash.
 - Empty evidence is accepted at a node with children, since it adds nothing.
 - A tree holds as many observations as an Int can count, and refuses more.
@@ -47,7 +47,7 @@
 - Estimated strengths and standard deviations square the differences between measurements, so they
   lose those under about 1e-150. Such values look alike and have a deviation of 0, so for
   rule 9 and for intervals they don't differ.
-- The cap on an estimated strength only changes worths, and never an estimate or a reported strength.
+- The cap on an estimated strength changes worths, but never an estimate or a reported strength.
 - A confidence outside 0.5 to 0.9999, or a target that's NaN, is refused as a negative strength is.
   A target may be infinite, or outside 0 to 1 for a rate.
 - An end of an interval that equals the target is unclear.

@@ -144,9 +144,9 @@ of any ranking.
 
 A **verdict** against a target is `:too_little_data` if the node is under the least count. Otherwise
 it's `:above` if the low end is above the target, `:below` if the high end is below it, and
-`:unclear` if neither is, as when an end equals the target. It's about the estimate, and not the node's
-own data alone. So in the demo, Rye is above the country's rate with no returns in 9 sales, since
-nearly all of its estimate comes from the South.
+`:unclear` if neither is, as when an end equals the target. It's about the estimate, and not the
+node's own data alone. So in the demo, Rye is above the country's rate with no returns in 9 sales,
+since nearly all of its estimate comes from the South.
 
 ## How often an interval holds the truth
 
