@@ -111,7 +111,7 @@ helps too.
 
 For a million leaves (bench/main.stet), building the tree and estimating it took about half a
 second, in about 500 MB. Estimating the strengths added 8 s for rates and 0.5 s for averages. Giving
-every leaf an interval and ranking them cautiously took under half a second more.
+every leaf an interval and ranking them cautiously took under a second more.
 
 ## How sure an estimate is
 
