@@ -1,18 +1,17 @@
 # Notes
 
 ## Open questions about the spec
-- **May a shop be called above a target that its own data is below?** It may, as the ticket's rule
-  goes by the interval alone. In the demo, Rye has no returns in 9 sales and is above the country's
-  rate, because its region is.
-- **May a node be worth more observations than the whole tree has?** It may, by the ticket's
-  formula, which counts a node's data again in its parent's worth. The only shop in a tree of 100
-  sales is worth 119 at an estimated strength, so its interval is narrower than the root's.
+- **May a rounded share miss its nearest value, so that the shares still sum to one?** It may. The
+  ticket rounds each share, but three thirds would then be 33% each, against rule 4. So just where
+  the nearest values don't sum to one, an ancestor's share is rounded the other way: 33%, 34% and
+  33%. The node's own share never is, since a report could then go against rules 5 and 9.
 
 ## Rules that must always hold
 1. An estimate lies between the node's own observed value and its parent's estimate.
 2. A node with no data gets exactly its parent's estimate.
 3. Pooled counts add up exactly. Nothing is lost or counted twice on the way up.
-4. The shares behind an estimate sum to one, none is negative, and they do make up that estimate.
+4. The shares behind an estimate sum to one, none is negative, and they do make up that estimate,
+   to within their rounding. That holds at any number of places.
 5. At one level, less data never means a weaker pull. So a node never gets further out than a
    sibling with at least as much data and an observed value that's at least as far out on the same
    side. A shop that's ranked by its estimate is the worst just when its reach, as README.md defines
@@ -29,6 +28,8 @@
 10. Every interval contains its estimate and has no NaN, and a rate's stays within 0 to 1, whatever
     the counts and strengths.
 11. A node with no data never has a narrower interval than its parent.
+12. A rounded share differs from the one with 15 places by less than one in its last place.
+13. Asking for rounded shares changes no estimate, interval, ranking or verdict.
 
 ## Other rules
 - The only kinds of evidence are hits out of trials, and measurements. Callers can't add their own.
@@ -51,3 +52,6 @@
 - A confidence outside 0.5 to 0.9999, or a target that's NaN, is refused as a negative strength is.
   A target may be infinite, or outside 0 to 1 for a rate.
 - An end of an interval that equals the target is unclear.
+- A number of places outside 0 to 15 is refused as a negative strength is.
+- Of two ancestors' shares that are equally near to rounding the other way, the nearer ancestor's
+  does so first.
