@@ -77,6 +77,7 @@ node, and the root's is `[]`. The root is at level 0, and leaves may be at any l
 | `node.interval()`, `interval(0.8)` | A `low` and a `high` end, at a confidence from 0.5 to 0.9999. The default is 0.95. |
 | `node.verdict(0.07)` | `:above`, `:below`, `:unclear` or `:too_little_data`, against a target. It also takes a `confidence` and a `least_count`. |
 | `node.shares()` | A `source` and a `fraction` for the node itself, and then for each ancestor. |
+| `node.shares(2)` | The same, [rounded](#rounded-shares) to 0 to 15 decimal places. Two give whole percents, and the default is 15. |
 | `node.name()`, `path()`, `level()`, `parent()`, `children()` | Where the node is. |
 
 ## How it estimates
@@ -112,6 +113,17 @@ helps too.
 For a million leaves (bench/main.stet), building the tree and estimating it took about half a
 second, in about 500 MB. Estimating the strengths added 8 s for rates and 0.5 s for averages. Giving
 every leaf an interval and ranking them cautiously took under a second more.
+
+## Rounded shares
+
+`node.shares(places)` has the same sources as `node.shares()`, even those whose share rounds to 0.
+Each share goes to its nearest value with that many places, and a half goes to the even digit. It's
+still a `Fraction`, so it prints with 15 places unless you use `.text().without_trailing_zeros()`.
+
+**Rounded shares still sum to exactly one.** Where the nearest values wouldn't, just enough of the
+ancestors' shares are rounded the other way, starting with the one that was nearest to that. So
+three thirds are 0.33, 0.34 and 0.33. The node's own share always gets its nearest value, so at zero
+places, an own share of a half or less is 0, even if it's the largest.
 
 ## How sure an estimate is
 
@@ -329,5 +341,6 @@ Other tests cover:
 ## What's checked at run time
 
 Indexes and ranges are, where they aren't proved, so a negative strength or least count panics, and
-so does a confidence outside 0.5 to 0.9999, or a target that's NaN. Test one from outside with
-`Strength.of(number)`, `Count.of(number)`, `Confidence.of(number)` or `Target.of(number)`.
+so does a confidence outside 0.5 to 0.9999, a target that's NaN, or a number of places outside 0 to
+15. Test one from outside with `Strength.of(number)`, `Count.of(number)`, `Confidence.of(number)`,
+`Target.of(number)` or `Places.of(number)`.

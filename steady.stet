@@ -10,6 +10,7 @@ import ./src/estimates
 import ./src/evidence
 import ./src/interval
 import ./src/measurements
+import ./src/rounding
 import ./src/tree
 
 // The kinds of data.
@@ -32,6 +33,7 @@ pub type Estimates<E: Evidence> = estimates.Estimates<E>
 pub type Estimate<E: Evidence> = estimates.Estimate<E>
 pub type Share<E: Evidence> = estimates.Share<E>
 pub type Fraction = blending.Fraction
+pub type Places = rounding.Places
 pub type Order = estimates.Order
 pub type Confidence = confidence.Confidence
 pub type Interval = interval.Interval

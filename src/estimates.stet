@@ -5,6 +5,7 @@ import ./confidence { Confidence, Quantile, normal_quantile }
 import ./evidence { Count, Evidence, Value }
 import ./hierarchy { Hierarchy, Id, is_rising, root }
 import ./interval { Deviation, Interval }
+import ./rounding { Places, all_places, round_shares }
 import ./worth { Worth, worth_of }
 
 // The estimates for a tree as it was when they were made.
@@ -352,8 +353,17 @@ pub fn Estimate.children(self) -> List<Estimate<E>> {
 pub data Share<E: Evidence> { source: Estimate<E>, fraction: Fraction }
 
 // Returns the share of the node itself, and then of each ancestor up to the root. The estimate is
-// the average of their observed values, weighted by these shares.
-pub fn Estimate.shares(self) -> List<Share<E>> {
+// the average of their observed values, weighted by these shares. They sum to one at any number of
+// places, so an ancestor's is sometimes rounded away from its nearest value.
+pub fn Estimate.shares(self, places: Places = all_places) -> List<Share<E>> {
+  shares = @exact_shares()
+  if places == all_places { return shares }
+
+  fractions = round_shares(shares.map(share => share.fraction), places)
+  List.filled_by(shares.size, at => Share { source: shares[at].source, fraction: fractions[at] })
+}
+
+fn Estimate.exact_shares(self) -> List<Share<E>> {
   claim terminates
   claim result.sum(share => share.fraction) == 1
   claim every share in result { share.fraction >= 0 }

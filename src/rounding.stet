@@ -3,13 +3,15 @@
 import ./blending { Fraction }
 
 // A number of decimal places, up to all that a Fraction has.
-pub type Places = Int where 0 <= it <= 15
+pub type Places = Int where 0 <= it <= all_places
+
+pub const all_places = 15
 
 // `exact` has the node's own share, and then its ancestors'. Each is rounded to the nearest value,
 // with a half going to the even digit. If those don't sum to one, just enough of the ancestors'
 // shares are rounded the other way, starting with the one that was nearest to that.
 pub fn round_shares(exact: [Fraction], places: Places) -> List<Fraction> {
-  step = 10.pow(Fraction.places - places)
+  step = 10.pow(all_places - places)
   var rounded = exact.map(share => share.div(step, :half_even) * step)
   var excess = rounded.sum() - 1
   if excess == 0 { return rounded }
