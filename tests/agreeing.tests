@@ -132,6 +132,7 @@ test "where ratings agree, no single one has more than half of its node's estima
   for node in catalog(products, each(1.0, 0.1, -1e90)).estimate().all() {
     if node.level() == 2 or (node.level() == 1 and do_departments_agree(products)) {
       expect F64(node.shares()[0].fraction) <= 0.5 * F64(node.evidence().count)
+      expect F64(node.shares(0)[0].fraction) <= 0.5 * F64(node.evidence().count)
     }
   }
 }

@@ -5,6 +5,7 @@ import steady { Counts, Estimates, Evidence, Measurements, Pull, Tree }
 fn expect_rules<E: Evidence>(estimates: Estimates<E>) {
   for node in estimates.all() {
     expect node.shares().sum(share => share.fraction) == 1
+    for places in [0, 2, 14] { expect node.shares(places).sum(share => share.fraction) == 1 }
     expect node.interval().low <= node.value() <= node.interval().high
     parent = node.parent() else continue
     if node.observed() is none {
@@ -106,4 +107,18 @@ test "a very deep tree doesn't run out of stack" {
   deepest = try estimates.get(path)
   expect deepest.path() == path and deepest.value().is_near(1.0, 1e-15)
   expect deepest.shares().sum(share => share.fraction) == 1
+}
+
+// Each ancestor has a share of about 0.00004, so nearly every nearest value is 0.
+test "thousands of tiny shares are rounded, and still sum to one" {
+  path = List<Text>.filled(20_000, "down")
+  var tree = Tree<Counts>.new()
+  tree.add(path, Counts(1, 2))
+
+  estimates = tree.estimate(List.filled(path.size, :fixed(50_000.0)))
+  deepest = try estimates.get(path)
+  (exact, rounded) = (deepest.shares(), deepest.shares(4))
+  expect rounded.sum(share => share.fraction) == 1
+  expect rounded.count(share => share.fraction == 0.0001) > 5000
+  for at, share in rounded { expect (share.fraction - exact[at].fraction).abs() < 0.0001 }
 }

@@ -1,7 +1,7 @@
 // Generated trees of both kinds, compared with the plain model.
 
 import steady { Counts, Estimate, Estimates, Evidence, Measurements, Order, Pull, Tree }
-import ./model { Model, Row, average_interval, parent_of, rate_interval }
+import ./model { Model, Row, average_interval, parent_of, rate_interval, rounded_shares }
 import ./samples { Name }
 
 // Paths are short so that they often overlap, and most are long enough to leave room for others.
@@ -99,6 +99,7 @@ fn Twins.expect_agreement(self, choices: [Choice; 3]) {
     @expect_place(node, path)
     @expect_values(node, path, strengths)
     @expect_shares(node, path, strengths)
+    expect_rounded_shares(node)
     @expect_interval(node, @model.worth(path, capped), deviation)
   }
 
@@ -152,6 +153,17 @@ fn Twins.expect_shares(self, node: Estimate<E>, path: [Text], strengths: [F64]) 
   }
 
   expect rebuilt.is_near(node.value(), tolerance * @scale * @unit)
+}
+
+// This goes by the package's unrounded shares, which `expect_shares` has checked.
+fn expect_rounded_shares<E: Evidence>(node: Estimate<E>) {
+  exact = node.shares()
+  for places in 0..=15 {
+    shares = node.shares(places)
+    expect shares.map(share => share.source.path()) == exact.map(share => share.source.path())
+    expect shares.map(share => share.fraction.units)
+      == rounded_shares(exact.map(share => share.fraction.units), places)
+  }
 }
 
 // Some confidences, and their quantiles.

@@ -69,6 +69,30 @@ pub fn Model.share(self, path: [Text], level: Int, strengths: [F64]) -> F64 {
   share
 }
 
+// Rounds shares that are given in units of 1e-15, starting with the node's own.
+pub fn rounded_shares(shares: [Int], places: Int) -> List<Int> {
+  (one, step) = (10.pow(15), 10.pow(15 - places))
+  var rounded = shares.map(share => nearest_multiple(share, step))
+  while rounded.sum() != one {
+    change = if rounded.sum() < one { step } else { -step }
+    misses = List.filled_by(shares.size, at => (rounded[at] + change - shares[at]).abs())
+    ancestor = misses[1..].find_min_by(miss => miss) else panic("the root's share is 1")
+    rounded[1 + ancestor] += change
+  }
+
+  rounded
+}
+
+fn nearest_multiple(number: Int, step: Int) -> Int {
+  below = number - number % step
+  above = below + step
+  if number - below == above - number {
+    return if below / step % 2 == 0 { below } else { above }
+  }
+
+  if number - below < above - number { below } else { above }
+}
+
 // The most that an estimated strength counts for in the worths at a level.
 pub fn Model.cap(self, level: Int) -> F64 {
   squares = @paths().sum(path => if path.size == level { @count(path).pow(2) } else { 0 })
