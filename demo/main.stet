@@ -70,7 +70,7 @@ table describe(verdict: Verdict) -> Str {
 
 fn print_shares(shop: Estimate<Counts>) {
   Console.print("{shop.name()}'s estimate of {percent(shop.value())} comes from:")
-  for share in shop.shares() {
+  for share in shop.shares(3) {
     Console.print("  {percent(F64(share.fraction)).pad_start(6)}  {label(share.source)}")
   }
 }
