@@ -41,6 +41,10 @@ fn time_stages<E: Evidence, F>(kind: Str, draw: fn(edit Rng, Int) -> E fails F) 
     () => estimates.ranked_cautiously(3, :highest_first)[0].path().join("/"),
   )
   timed("{kind}: all shares", () => "{estimates.all().sum(node => node.shares().size)} shares")
+  timed(
+    "{kind}: all shares to two places",
+    () => "{estimates.all().sum(node => node.shares(2).size)} shares",
+  )
 }
 
 fn timed<F>(stage: Str, work: fn() -> Text fails F) fails F {

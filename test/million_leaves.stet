@@ -1,4 +1,5 @@
-// Gives each of a million leaves an interval and a verdict, and ranks them cautiously.
+// Gives each of a million leaves an interval, a verdict and rounded shares, and ranks them
+// cautiously.
 
 import random
 import steady { Confidence, Counts, Evidence, Measurements, Tree }
@@ -36,6 +37,10 @@ fn check<E: Evidence>(tree: Tree<E>, confidence: Confidence) {
     if not low <= last_low { panic("leaf {node.name()} is out of order") }
     if (node.verdict(target, confidence) == :above) != (low > target) {
       panic("leaf {node.name()} has the wrong verdict")
+    }
+
+    if node.shares(2).sum(share => share.fraction) != 1 {
+      panic("leaf {node.name()}'s rounded shares don't sum to one")
     }
 
     last_low = low
