@@ -112,7 +112,8 @@ helps too.
 
 For a million leaves (bench/main.stet), building the tree and estimating it took about half a
 second, in about 500 MB. Estimating the strengths added 8 s for rates and 0.5 s for averages. Giving
-every leaf an interval and ranking them cautiously took under a second more.
+every leaf an interval and ranking them cautiously took under a second more, and rounding every
+node's shares took about 0.1 s.
 
 ## Rounded shares
 
@@ -295,9 +296,12 @@ Estimates:
 Results:
 - `get` finds the node with that path if there is one, and `path` gives it back. `children` lists
   just the nodes whose `parent` that is, once each, in the order that they were added.
-- A result's shares come from the node and then each ancestor, in order. They sum to exactly one,
-  none is negative, and a node with no data has none. Each but the root's is its source's weight of
-  what the earlier ones left, to within 2e-15. They're decimals with 15 places.
+- A result's shares come from the node and then each ancestor, in order. At any number of places,
+  they sum to exactly one, none is negative, and a node with no data has none. At 15 places, each
+  but the root's is its source's weight of what the earlier ones left, to within 2e-15.
+- A rounded share has no more places than were asked for, and differs from the one with 15 by less
+  than one in its last place. The node's own share has its nearest value, so one of at most a half
+  stays so. The others have theirs too, if the nearest values sum to one.
 - A ranking has just those of its level's nodes that reach the least count, once each. They're in
   order of their estimates, then of their amount of data, and then of when they were added.
 - A cautious ranking has the same nodes, in order of their intervals' low ends or high ends, with
@@ -320,12 +324,15 @@ Generated trees of rates and of averages are compared with a plain model (tests/
 has only a list of rows and the formulas above. That also covers these, which aren't proved:
 - Just what the observed values are: a rate's division, and a pooled average.
 - That the shares rebuild the estimate, to within rounding.
+- Which ancestors' shares are rounded the other way, where the nearest values don't sum to one.
 - The formula beyond the limits of its proof, on huge and tiny averages.
 - Just what the worths, their cap, the deviation and the ends of the intervals are.
 
 Other tests cover:
 - That `z` is right to within 1e-9, at 50,000 confidences.
 - How often intervals hold the truth, for each row of that table.
+- That asking for rounded shares changes no estimate, interval, ranking or verdict. The call only
+  reads the estimates, which the compiler checks too.
 - When a tiny shop comes first: the formula for its reach, and each example above.
 - Estimated strengths, on simulated data whose true strength is known, with 100 draws for each row
   of their first table, and 21 for each of the second. Apart from the least strength of 1 above,

@@ -2,7 +2,8 @@
 // rules in terms of what they can call, for both kinds of evidence.
 
 import ./steady {
-  Confidence, Count, Counts, Estimate, Estimates, Evidence, Measurements, Order, Pull, Target, Tree,
+  Confidence, Count, Counts, Estimate, Estimates, Evidence, Measurements, Order, Places, Pull,
+  Share, Target, Tree,
 }
 import ./src/blending { is_blend_of, is_modest, is_weight_of, own_weight }
 import ./src/confidence { normal_quantile }
@@ -198,6 +199,16 @@ pub fn one_measurement_is_pulled(tree: Tree<Measurements>, level: Int) -> ProofO
   proof_only(not agrees or (strength >= 1.0 and own_weight(1, strength) <= 0.5))
 }
 
+// A rounded share is less than one in its last place from the one with no places given. And an own
+// share of at most a half is never rounded to more.
+pub proof fn rounding_keeps_a_rates_shares_close(node: Estimate<Counts>, places: Places) {
+  claim are_close(node.shares(places), node.shares(), places)
+}
+
+pub proof fn rounding_keeps_an_averages_shares_close(node: Estimate<Measurements>, places: Places) {
+  claim are_close(node.shares(places), node.shares(), places)
+}
+
 pub proof fn a_rate_is_from_zero_to_one(counts: Counts) {
   claim if counts.observed() is some(rate) { 0.0 <= rate <= 1.0 }
 }
@@ -216,6 +227,14 @@ spec fn is_split<E: Evidence>(
 
 spec fn is_among<E: Evidence>(node: Estimate<E>, nodes: [Estimate<E>]) -> Bool {
   any listed in nodes { identical(listed, node) }
+}
+
+spec fn are_close<E: Evidence>(rounded: [Share<E>], exact: [Share<E>], places: Int) -> Bool {
+  if rounded.size != exact.size or exact.size == 0 { return false }
+  if exact[0].fraction <= 0.5 and rounded[0].fraction > 0.5 { return false }
+  every at, share in rounded {
+    (share.fraction.units - exact[at].fraction.units).abs() < pow10(15 - places)
+  }
 }
 
 spec fn has_no_spread(values: Measurements) -> Bool {

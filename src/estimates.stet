@@ -5,7 +5,10 @@ import ./confidence { Confidence, Quantile, normal_quantile }
 import ./evidence { Count, Evidence, Value }
 import ./hierarchy { Hierarchy, Id, is_rising, root }
 import ./interval { Deviation, Interval }
-import ./rounding { Places, all_places, round_shares }
+import ./rounding {
+  Places, all_places, are_nearest_if_possible, is_rounding_of, last_place, nearest_units,
+  round_shares,
+}
 import ./worth { Worth, worth_of }
 
 // The estimates for a tree as it was when they were made.
@@ -356,6 +359,26 @@ pub data Share<E: Evidence> { source: Estimate<E>, fraction: Fraction }
 // the average of their observed values, weighted by these shares. They sum to one at any number of
 // places, so an ancestor's is sometimes rounded away from its nearest value.
 pub fn Estimate.shares(self, places: Places = all_places) -> List<Share<E>> {
+  claim terminates
+  claim result.sum(share => share.fraction) == 1
+  claim every share in result { share.fraction >= 0 }
+  claim result.size == @level() + 1 and @are_sources_of(result)
+  claim if places == 15 { are_weighted(result[..@level()]) }
+  claim every share in result {
+    if share.source.evidence().count() == 0 { share.fraction == 0 }
+  }
+
+  claim every at, exact in @exact_shares() {
+    is_rounding_of(result[at].fraction, exact.fraction, last_place(places))
+  }
+
+  claim result[0].fraction.units == nearest_units(@exact_shares()[0].fraction, last_place(places))
+  claim are_nearest_if_possible(
+    result.map(share => share.fraction),
+    @exact_shares().map(share => share.fraction),
+    last_place(places),
+  )
+
   shares = @exact_shares()
   if places == all_places { return shares }
 
