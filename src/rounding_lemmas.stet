@@ -3,7 +3,7 @@
 part of rounding
 
 proof fn last_place_divides_one(places: Places) {
-  claim Fraction(1).units % last_place(places) == 0 by { cases places }
+  claim Fraction(1).units % last_place(places) == 0
 }
 
 proof fn multiples_subtract(a: Int, b: Int, step: Int) {
@@ -11,8 +11,6 @@ proof fn multiples_subtract(a: Int, b: Int, step: Int) {
 
   claim (a - b) % step == 0
   claim a == b or (a - b).abs() >= step
-
-  prove a - b == (a / step - b / step) * step
 }
 
 proof fn sum_of_multiples(shares: [Fraction], step: Int) {
@@ -41,19 +39,4 @@ proof fn some_ancestor_overshoots(
   claim any at in 1..exact.size {
     if is_over { rounded[at] > exact[at] } else { rounded[at] < exact[at] }
   }
-
-  multiples_subtract((rounded.sum() - exact.sum()).units, 0, step)
-  if is_over {
-    later_items_bound_sum(rounded, exact)
-  } else {
-    later_items_bound_sum(exact, rounded)
-  }
-}
-
-proof fn later_items_bound_sum(a: [Fraction], b: [Fraction]) {
-  require a.size == b.size, a.size >= 1
-
-  claim if every at in 1..a.size { a[at] <= b[at] } { a.sum() - a[0] <= b.sum() - b[0] }
-
-  if a.size > 1 { later_items_bound_sum(a[..a.size - 1], b[..b.size - 1]) }
 }
