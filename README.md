@@ -262,12 +262,19 @@ the worst of them and it wins the tie. For one return in two sales, the usual ca
 
 ## What's proved
 
-These hold for both kinds of evidence, on every call that returns.
+These hold for rates and averages, on every call that returns. Three things that they rest on are
+only tested:
+- **That a call returns,** and doesn't panic.
+- **That a node's observed value is the right rate or average for its data.** The rules for
+  estimates take that value as given.
+- **That an interval is as wide as it should be.** Verdicts and cautious rankings are proved to
+  follow the intervals, whatever their width.
 
 Evidence:
 - Counts and measurements are refused just when they're out of range. A list's count is its size,
   and a summary keeps the count and the mean that it was given.
-- An observed rate is from 0 to 1, and two pooled averages give one that's between them.
+- An observed rate is from 0 to 1. Merging two sets of measurements gives an average that's between
+  theirs.
 
 Adding:
 - Evidence lands at the one node that its path names, and no other node's own data changes. The only
@@ -283,27 +290,32 @@ Estimates:
 - Each estimate lies between the node's observed value and its parent's estimate, even after
   rounding. The root's is its observed value.
 - A node with no data gets exactly its parent's estimate.
-- A supplied strength is the one that's used and reported for its level.
+- A supplied strength is the one that's reported for its level, and used for its estimates and
+  shares. That worths and intervals use it too is only tested.
 - For averages, at a level where no node has a standard deviation above 0, an estimated strength is
-  at least 1. So a single measurement there has at most half of the weight.
+  at least 1. So a node there with a single measurement has a weight of at most a half. That
+  measurement also counts in its ancestors' data, so it can still make up most of the estimate.
 - At one strength, less data never has more weight.
 - For strengths up to 1e50, and for infinity, the weight is the formula's to within 1e-15.
 - For values within ±1e50, which covers every rate, the estimate is the formula's for that weight.
-  The error is at most 1e-14 of the two blended values' combined size, plus 1e-50.
+  It's out by at most 1e-14 of the combined size of the observed value and the parent's estimate,
+  plus 1e-50.
 - For those values, a node never gets further out than a sibling with at least as much data, whose
   observed value is at least as far from their parent's estimate on the same side.
 
 Results:
 - `get` finds the node with that path if there is one, and `path` gives it back. `children` lists
   just the nodes whose `parent` that is, once each, in the order that they were added.
-- A result's shares come from the node and then each ancestor, in order. At any number of places,
-  they sum to exactly one, none is negative, and a node with no data has none. At 15 places, each
-  but the root's is its source's weight of what the earlier ones left, to within 2e-15.
+- A node's shares list the node and then each ancestor, in order. At any number of places, they sum
+  to exactly one, none is negative, and a source with no data has a share of 0.
+- At 15 places, each share is its source's weight times what the earlier shares left, to within
+  2e-15. The root gets the rest.
 - A rounded share has no more places than were asked for, and differs from the one with 15 by less
-  than one in its last place. The node's own share has its nearest value, so one of at most a half
-  stays so. The others have theirs too, if the nearest values sum to one.
+  than one in its last place.
+- The node's own share is rounded to its nearest value, so a half or less never becomes more than a
+  half. Its ancestors' shares go to their nearest values too, if all the nearest values sum to one.
 - A ranking has just those of its level's nodes that reach the least count, once each. They're in
-  order of their estimates, then of their amount of data, and then of when they were added.
+  order of their estimates. A tie goes to the node with more data, and then to the one added first.
 - A cautious ranking has the same nodes, in order of their intervals' low ends or high ends, with
   the same ties.
 - Unless you give a least count, no ranking has a node with fewer than 5 observations.
@@ -311,8 +323,9 @@ Results:
   one least count, each node of a level is either ranked or left out, and never both.
 
 Intervals and verdicts:
-- Every interval contains its estimate and has no NaN, even after rounding, and a rate's low end is
-  at least 0. That its high end is at most 1 is checked on every call.
+- Every interval contains its estimate, even after rounding, and a rate's low end is at least 0.
+  That no NaN gets into an interval, and that a rate's high end is at most 1, are checked on every
+  call.
 - A node with no data has an interval that covers all of its parent's.
 - A verdict is `:too_little_data` just when the node is under the least count, which is 5 unless you
   give another. Otherwise it's `:above` just when the low end is above the target, and `:below` just
