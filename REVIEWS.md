@@ -1,5 +1,92 @@
 # Reviews
 
+## 2027-01-09, a second review after "Shares to a number of places"
+**Two bugs were found.** Here 1/2 means one hit in two trials, and strengths are estimated unless
+given.
+
+### Bugs
+1. **Beside a much larger sibling, a node that plainly differs loses all its own data, and gets a
+   sure verdict on the wrong side.** Each row is a tree of two leaves, web and shop.
+
+   | web | shop | Strength | shop's estimate and interval | Its verdict |
+   |-|-|-|-|-|
+   | 500/10,000 | 19/100 | 37 | 15.2%, 10.2% to 22.2% | above 6% |
+   | 50,000/1,000,000 | 19/100 | **infinite** | **5.0%, 4.9% to 5.1%** | **below 6%** |
+   | 500/10,000 | 0/200 | 28 | 0.6%, 0.1% to 2.7% | below 4% |
+   | 5,000/100,000 | 0/200 | **infinite** | **5.0%, 4.7% to 5.3%** | **above 4%** |
+   | 100,000 values, 30 ± 5 | 25 values, 35 ± 5 | 7.6 | 33.8, 32.1 to 35.5 | above 32 |
+   | 1,000,000 values, 30 ± 5 | 25 values, 35 ± 5 | **infinite** | **30.00, 29.98 to 30.02** | **below 32** |
+
+   The measurements are summaries, with a mean and a deviation. In the second and last rows, web is
+   also ranked above shop, highest first, in both rankings.
+
+   *The right answer* for each bold row is about that of the row above it, since web only has more
+   data at the same value. README.md says that the strength is the one that best explains how much
+   siblings differ, that it leans stronger with *little* data, and that it's infinite where chance
+   would explain the difference. Chance gives these shops' results about once in 2 million, 28,000
+   and 2 million. A separate beta-binomial likelihood peaks near 20 and 13 for the two rates. Adding
+   a third leaf of just 0/1 changes their strengths from infinity to 31 and 25.
+
+   It happens above the leaves too: with Online's two leaves at 25,000/500,000 each, and Stores'
+   five at 19/100 in all, every store gets 4.9% to 5.1%. It also happens with several families. Five
+   regions each had a large shop and one with 200 sales, drawn near 20% at a true strength of 40.
+   The strength was infinite in 7 of 200 draws if the large shops had 1,000 sales, and in 66 if they
+   had a million. This goes beyond the settled limit that pairs of rates are pulled too hard: it
+   affects averages too, and it gets worse with more data.
+
+2. **A program that calls `children()` can't be released.** Make a project with `stet new DIR tool`,
+   add the package as README.md says, and use this as src/main.stet:
+
+   ```stet
+   import stats/steady { Counts, Tree }
+
+   fn main() {
+     var tree = Tree<Counts>.new()
+     tree.add(["North", "Leeds"], Counts(228, 4100))
+     estimates = tree.estimate()
+     for region in estimates.root().children() { Console.print(region.name()) }
+   }
+   ```
+
+   *The right answer* is that `stet release` builds it, since the package is for other programs to
+   import, and README.md lists that call. `stet run` prints North, but the caller's `stet prove` and
+   `stet release` both fail, and the release does for averages too:
+
+       deps/stats.steady/src/estimates.stet:254: not proved: `Estimate.children` couldn't be proved
+       to preserve it. The search got stuck at line 352.
+
+   Callers that use README.md's other calls do release. The package's own `stet release` passes, and
+   so does the caller's `stet prove deps`, so neither shows this.
+
+### Gaps, for the owner to decide
+Each follows the rules as they're written, and README.md warns of neither.
+
+1. **One very large node drags all its small siblings toward its own rate, and tiny ones top the
+   ranking.** Take web 30,000/100,000, a hundred shops of 1/20 each, bad 100/1,000 and five 0/5. The
+   hundred have 5% in 2,000 sales, but each gets 23.5%, from 15.7% to 33.6%, and is called above
+   10%. With no returns, five is next after web in both rankings, highest first, and bad is last of
+   all 103. Averages are dragged too. With web in a branch of its own, the hundred get 6.7%.
+
+   It needs no odd rate. With 21 shops of 20 sales, drawn near 20% at a true strength of 40, 95% of
+   intervals held the truth. When one had 100,000 sales, 67% of the others' did, and 443 of their
+   1,328 verdicts of above or below 20% were wrong. README.md's table has no node that large.
+2. **Where leaves have one value each, a single leaf with two sets the whole tree's deviation.**
+   With 400 leaves, half at 25 and half at 35, the root's interval is 29.51 to 30.49. Add a leaf
+   with 30 and 31, and it's 29.93 to 30.07, so the root is called above 29.8. This is like gap 3
+   below, but the values needn't be unusually close.
+
+### What else was tried
+- Growing one sibling while the others stay the same, and data with no true difference. In 2,000
+  families with equal rates and very unequal sizes, the strength was always infinite.
+- 1,500 trees of rates with hits and misses swapped, adds split and shuffled, and empty nodes added,
+  and 1,500 of averages scaled, shifted and shuffled. The strengths agreed to 0.3%, except that a
+  shift of 1.7e9 moved seven by under 2%.
+- Up to 4 million single ratings, a million single trials, one hit among a million shops, a binary
+  tree 18 deep and a comb 3,000 deep. The slowest took 17 s to estimate.
+- From another project: releasing README.md's example, the demo and a caller with a claim of its
+  own, each refusal by `add`, the five `.of` tests, levels that don't exist, a full tree, a copied
+  tree, results fed back in, and several tasks reading one result.
+
 ## 2027-01-09, after "Shares to a number of places"
 **No bug was found.** Here 1/2 means one hit in two trials, and strengths are estimated unless given.
 
