@@ -20,6 +20,11 @@ expect_release() {
   [ "$printed" = "$1" ] || { echo "it printed $printed, and not $1"; exit 1; }
 }
 
+every_call=$package/test/every_call.stet
+sed 's|^import steady|import stats/steady|' "$every_call" > src/main.stet
+expect_release "$(cd "$package" && stet run "$every_call")"
+
+# What an importer has to prove depends on its calls, so a small program is tried too.
 for evidence in 'Counts(228, 4100)' 'Measurements([28.0, 30.0])'; do
   kind=${evidence%%(*}
   cat > src/main.stet << END
