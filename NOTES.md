@@ -30,6 +30,7 @@
 11. A node with no data never has a narrower interval than its parent.
 12. A rounded share differs from the one with 15 places by less than one in its last place.
 13. Asking for rounded shares changes no estimate, interval, ranking or verdict.
+14. A program that imports the package can be released, whichever of README.md's calls it uses.
 
 ## Other rules
 - The only kinds of evidence are hits out of trials, and measurements. Callers can't add their own.

@@ -356,6 +356,8 @@ Other tests cover:
   can't show a difference don't change it.
 - Pooled averages and standard deviations, against exact sums.
 - Which reason a refusal gives.
+- That a program that imports the package and uses every call above can be proved and released
+  (test/importers.sh).
 - That extreme counts, values, strengths and depths don't cause a panic.
 
 ## What's checked at run time

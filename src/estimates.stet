@@ -95,6 +95,14 @@ fn pulled_toward<E: Evidence>(parent: Value, evidence: E, strength: Strength) ->
   blend(parent, observed, own_weight(evidence.count(), strength))
 }
 
+// A closure has to make an Estimate through this. An importer's proofs may see the closure without
+// the list that its ids come from, and its release would then fail on Estimate's claim.
+fn Estimates.at(self, id: Id) -> Estimate<E> {
+  require id < @values.size
+
+  Estimate { estimates: self, id }
+}
+
 pub fn Estimates.root(self) -> Estimate<E> { Estimate { estimates: self, id: root } }
 
 // Returns none if the tree has no node at `path`.
@@ -112,7 +120,7 @@ pub fn Estimates.all(self) -> List<Estimate<E>> {
   claim result.size == @values.size
   claim every id, node in result { node.is_from(self) and node.id == id }
 
-  List.filled_by(@values.size, id => Estimate { estimates: self, id })
+  List.filled_by(@values.size, id => @at(id))
 }
 
 pub type Order = highest_first | lowest_first
@@ -349,7 +357,7 @@ pub fn Estimate.children(self) -> List<Estimate<E>> {
 
   claim is_rising(result.map(child => child.id))
 
-  @estimates.hierarchy.nodes[@id].children.map((_, id) => Estimate { estimates: @estimates, id })
+  @estimates.hierarchy.nodes[@id].children.map((_, id) => @estimates.at(id))
 }
 
 // How much of an estimate came from the observed value of `source`.
