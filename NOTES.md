@@ -1,10 +1,7 @@
 # Notes
 
 ## Open questions about the spec
-- **May a rounded share miss its nearest value, so that the shares still sum to one?** It may. The
-  ticket rounds each share, but three thirds would then be 33% each, against rule 4. So just where
-  the nearest values don't sum to one, an ancestor's share is rounded the other way: 33%, 34% and
-  33%. The node's own share never is, since a report could then go against rules 5 and 9.
+None.
 
 ## Rules that must always hold
 1. An estimate lies between the node's own observed value and its parent's estimate.
@@ -28,7 +25,9 @@
 10. Every interval contains its estimate and has no NaN, and a rate's stays within 0 to 1, whatever
     the counts and strengths.
 11. A node with no data never has a narrower interval than its parent.
-12. A rounded share differs from the one with 15 places by less than one in its last place.
+12. A rounded share differs from the one with 15 places by less than one in its last place. An
+    ancestor's may miss its nearest value so that the shares sum to one, and the node's own never
+    does.
 13. Asking for rounded shares changes no estimate, interval, ranking or verdict.
 14. A program that imports the package can be released, whichever of README.md's calls it uses.
 
