@@ -165,24 +165,25 @@ since nearly all of its estimate comes from the South.
 
 This is how often 95% intervals held the true value, with estimated strengths, on 24,000 simulated
 shops for each row. A shop has 1 to 1,000 observations, and half have under 30. A weaker true
-strength means that shops differ more, and regions are drawn at five times the shops' strength.
+strength means that shops differ more, and regions are drawn at five times the shops' strength. The
+last column is the squared error of the shops' estimates, divided by that of their observed values.
 
-| Data | Regions and shops | True strength | Shops under 30 | 30 to 299 | 300 or more | Regions |
-|-|-|-|-|-|-|-|
-| Rates near 20% | 4 of 300 | 40 | 93% | 94% | 95% | 94% |
-| Rates near 20% | 200 of 6 | 40 | 90% | 93% | 95% | 95% |
-| Rates near 20% | 600 of 2 | 40 | 91% | 93% | 94% | 95% |
-| Rates near 20% | 600 of 2 | 3 | 79% | 91% | 93% | 91% |
-| Rates near 20% | 1 of 3 | 40 | 84% | 86% | 91% | 93% |
-| Rates near 20% | 1 of 3 | 3 | 64% | 83% | 91% | 95% |
-| Rates near 0.2% | 200 of 6 | 2,000 | 93% | 93% | 94% | 91% |
-| Rates near 0.2% | 200 of 6 | 200 | 66% | 69% | 74% | 83% |
-| Rates near 0.2% | 1 of 20 | 200 | 75% | 75% | 79% | 94% |
-| Averages | 4 of 300 | 40 | 95% | 95% | 95% | 95% |
-| Averages | 200 of 6 | 40 | 91% | 94% | 95% | 95% |
-| Averages | 600 of 2 | 40 | 93% | 93% | 94% | 95% |
-| Averages | 1 of 3 | 40 | 85% | 88% | 91% | 93% |
-| Averages | 1 of 3 | 3 | 68% | 88% | 93% | 93% |
+| Data | Regions and shops | True strength | Shops under 30 | 30 to 299 | 300 or more | Regions | Error |
+|-|-|-|-|-|-|-|-|
+| Rates near 20% | 4 of 300 | 40 | 93% | 94% | 95% | 94% | 0.0759 |
+| Rates near 20% | 200 of 6 | 40 | 90% | 93% | 95% | 95% | 0.1005 |
+| Rates near 20% | 600 of 2 | 40 | 91% | 93% | 94% | 95% | 0.1032 |
+| Rates near 20% | 600 of 2 | 3 | 79% | 91% | 93% | 91% | 0.5888 |
+| Rates near 20% | 1 of 3 | 40 | 84% | 86% | 91% | 93% | 0.1794 |
+| Rates near 20% | 1 of 3 | 3 | 64% | 83% | 91% | 95% | 0.7602 |
+| Rates near 0.2% | 200 of 6 | 2,000 | 93% | 93% | 94% | 91% | 0.0033 |
+| Rates near 0.2% | 200 of 6 | 200 | 66% | 69% | 74% | 83% | 0.0340 |
+| Rates near 0.2% | 1 of 20 | 200 | 75% | 75% | 79% | 94% | 0.1044 |
+| Averages | 4 of 300 | 40 | 95% | 95% | 95% | 95% | 0.0728 |
+| Averages | 200 of 6 | 40 | 91% | 94% | 95% | 95% | 0.0970 |
+| Averages | 600 of 2 | 40 | 93% | 93% | 94% | 95% | 0.1020 |
+| Averages | 1 of 3 | 40 | 85% | 88% | 91% | 93% | 0.1849 |
+| Averages | 1 of 3 | 3 | 68% | 88% | 93% | 93% | 0.7673 |
 
 So intervals are too narrow for **small nodes with few siblings,** above all if the siblings differ
 widely. They also miss often for **rare rates that differ several times over,** at any of these

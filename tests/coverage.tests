@@ -1,7 +1,7 @@
 // How often 95% intervals hold the truth, on made-up data whose true rates and averages are known.
 
 import steady { Estimate, Evidence, Pull }
-import ./simulated { Chain, World, world_of_averages, world_of_rates }
+import ./simulated { Chain, World, squared_error, world_of_averages, world_of_rates }
 
 data Tally { held: Int = 0, all: Int = 0 }
 
@@ -13,9 +13,12 @@ fn Tally.add<E: Evidence>(edit self, node: Estimate<E>, truth: F64) {
 // Returns the end of a row of README.md's table, from enough chains to have 24,000 shops.
 fn coverage<E: Evidence, F>(chain: Chain, draw: fn(Int) -> World<E> fails F) -> Text {
   var small = Tally {}, middling = Tally {}, large = Tally {}, regions = Tally {}
+  var error = 0.0, raw_error = 0.0
   for seed in 0..24_000 / (chain.regions * chain.shops_in_each) {
     world = draw(seed)
     estimates = world.tree.estimate()
+    error += squared_error(estimates, 2, world.shops)
+    raw_error += squared_error(world.tree.estimate([:fixed(0.0); 2]), 2, world.shops)
     for at, region in estimates.root().children() { regions.add(region, world.regions[at]) }
     for at, shop in estimates.all().filter(node => node.level() == 2) {
       count = shop.evidence().count()
@@ -24,9 +27,10 @@ fn coverage<E: Evidence, F>(chain: Chain, draw: fn(Int) -> World<E> fails F) -> 
     }
   }
 
-  [small, middling, large, regions]
+  held = [small, middling, large, regions]
     .map(tally => "{(100.0 * F64(tally.held) / F64(tally.all)).to_fixed(0)}%")
     .join(" ")
+  "{held} {(error / raw_error).to_fixed(4)}"
 }
 
 // Regions are drawn at five times the shops' strength.
@@ -42,19 +46,19 @@ fn for_averages(regions: Int, shops_in_each: Int, strength: F64) -> Text {
 
 test "intervals for rates hold the truth as often as README.md says" {
   set_time_limit(120s)
-  expect for_rates(4, 300, 40.0) == "93% 94% 95% 94%"
-  expect for_rates(200, 6, 40.0) == "90% 93% 95% 95%"
-  expect for_rates(600, 2, 40.0) == "91% 93% 94% 95%"
-  expect for_rates(600, 2, 3.0) == "79% 91% 93% 91%"
-  expect for_rates(1, 3, 40.0) == "84% 86% 91% 93%"
-  expect for_rates(1, 3, 3.0) == "64% 83% 91% 95%"
+  expect for_rates(4, 300, 40.0) == "93% 94% 95% 94% 0.0759"
+  expect for_rates(200, 6, 40.0) == "90% 93% 95% 95% 0.1005"
+  expect for_rates(600, 2, 40.0) == "91% 93% 94% 95% 0.1032"
+  expect for_rates(600, 2, 3.0) == "79% 91% 93% 91% 0.5888"
+  expect for_rates(1, 3, 40.0) == "84% 86% 91% 93% 0.1794"
+  expect for_rates(1, 3, 3.0) == "64% 83% 91% 95% 0.7602"
 }
 
 test "so do those for rare rates" {
   set_time_limit(120s)
-  expect for_rates(200, 6, 2000.0, center: 0.002) == "93% 93% 94% 91%"
-  expect for_rates(200, 6, 200.0, center: 0.002) == "66% 69% 74% 83%"
-  expect for_rates(1, 20, 200.0, center: 0.002) == "75% 75% 79% 94%"
+  expect for_rates(200, 6, 2000.0, center: 0.002) == "93% 93% 94% 91% 0.0033"
+  expect for_rates(200, 6, 200.0, center: 0.002) == "66% 69% 74% 83% 0.0340"
+  expect for_rates(1, 20, 200.0, center: 0.002) == "75% 75% 79% 94% 0.1044"
 }
 
 test "where rare rates differ widely, nearly every miss is a low end that's too high" {
@@ -74,11 +78,11 @@ test "where rare rates differ widely, nearly every miss is a low end that's too 
 
 test "intervals for averages hold the truth as often as README.md says" {
   set_time_limit(120s)
-  expect for_averages(4, 300, 40.0) == "95% 95% 95% 95%"
-  expect for_averages(200, 6, 40.0) == "91% 94% 95% 95%"
-  expect for_averages(600, 2, 40.0) == "93% 93% 94% 95%"
-  expect for_averages(1, 3, 40.0) == "85% 88% 91% 93%"
-  expect for_averages(1, 3, 3.0) == "68% 88% 93% 93%"
+  expect for_averages(4, 300, 40.0) == "95% 95% 95% 95% 0.0728"
+  expect for_averages(200, 6, 40.0) == "91% 94% 95% 95% 0.0970"
+  expect for_averages(600, 2, 40.0) == "93% 93% 94% 95% 0.1020"
+  expect for_averages(1, 3, 40.0) == "85% 88% 91% 93% 0.1849"
+  expect for_averages(1, 3, 3.0) == "68% 88% 93% 93% 0.7673"
 }
 
 test "among many verdicts, some are wrong by chance" {
