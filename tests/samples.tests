@@ -27,6 +27,16 @@ pub fn averages_of(leaves: [(Str, List<F64>)]) -> Tree<Measurements> {
   tree
 }
 
+// And for a count, a mean and a deviation.
+pub fn summaries_of(leaves: [(Str, Int, F64, F64)]) -> Tree<Measurements> {
+  var tree = Tree<Measurements>.new()
+  for (name, count, mean, deviation) in leaves {
+    tree.add(name.split('/').list(), Measurements.from_summary(count, mean, deviation))
+  }
+
+  tree
+}
+
 // Finds a node by such a name.
 pub fn node_at<E: Evidence>(estimates: Estimates<E>, name: Str) -> Estimate<E> {
   from estimates
