@@ -1,6 +1,7 @@
 // A node that plainly differs keeps its own data, however large its siblings are.
 
-import steady { Counts, Estimates, Evidence }
+import random
+import steady { Counts, Estimate, Estimates, Evidence, Measurements, Tree }
 import ./samples { node_at, rates_of, summaries_of }
 
 fn expect_first<E: Evidence>(estimates: Estimates<E>, name: Str) {
@@ -52,5 +53,71 @@ test "and a small region's rate" {
   stores = node_at(estimates, "Stores")
   for node in [stores] + stores.children() {
     expect node.value() > 0.12 and node.verdict(0.06) != :below
+  }
+}
+
+fn observed<E: Evidence>(node: Estimate<E>) -> F64 { node.observed() else panic("it has data") }
+
+// Puts a small node beside a large one, whose data is multiplied more and more times. They're
+// leaves under the root, leaves in one region, or regions of one leaf each.
+fn expect_order_kept<E: Evidence, F>(small: E, large: fn(Int) -> E fails F) {
+  for (above, below) in [("", ""), ("North/", ""), ("", "/only")] {
+    var settled: F64? = none
+    for times in [1, 2, 3, 10, 1000, 1_000_000, 1_000_000_000_000] {
+      var tree = Tree<E>.new()
+      tree.add("{above}small{below}".split('/').list(), small)
+      tree.add("{above}large{below}".split('/').list(), large(times))
+      estimates = tree.estimate()
+      (shop, web) = (node_at(estimates, "{above}small"), node_at(estimates, "{above}large"))
+      part_kept = (shop.value() - web.value()) / (observed(shop) - observed(web))
+      expect part_kept > 0.25
+
+      // By now the large node's value is all but certain, so more of its data says nothing new.
+      if times < 1000 { continue }
+      expect part_kept.is_near(settled else part_kept, 0.02)
+      settled = part_kept
+    }
+  }
+}
+
+// This is about the square of how many standard errors apart two rates are.
+fn g_statistic(a: Counts, b: Counts) -> F64 {
+  2.0 * (log_chance(a) + log_chance(b) - log_chance(a.merged(b)))
+}
+
+fn log_chance(counts: Counts) -> F64 {
+  var total = 0.0
+  for part in [counts.hits, counts.trials - counts.hits] {
+    if part > 0 { total += F64(part) * (F64(part) / F64(counts.trials)).ln() }
+  }
+
+  total
+}
+
+test "rates that are 3 standard errors apart stay apart, however much data the larger gets" {
+  var rng = random.new(1), tried = 0
+  while tried < 300 {
+    size = rng.between(5, 1 << rng.between(3, 14))
+    larger = size * rng.between(1, 4)
+    rate = rng.float().powi(4)
+    hits = (rate * F64(larger)).to_int_clamped(0, larger)
+    error = 8.0 * rng.normal() * (rate * F64(size) + 1.0).sqrt()
+    small = Counts((rate * F64(size) + error).to_int_clamped(0, size), size)
+    if g_statistic(small, Counts(hits, larger)) < 9.0 { continue }
+
+    expect_order_kept(small, times => Counts(hits * times, larger * times))
+    tried += 1
+  }
+}
+
+test "so do averages" {
+  var rng = random.new(1)
+  for _ in 0..300 {
+    size = rng.between(5, 1 << rng.between(3, 14))
+    larger = size * rng.between(1, 4)
+    errors = (3.0 + 10.0 * rng.float().powi(4)) * if rng.chance(0.5) { 1.0 } else { -1.0 }
+    mean = 30.0 + errors * 5.0 * (1.0 / F64(size) + 1.0 / F64(larger)).sqrt()
+    small = Measurements.from_summary(size, mean, 5.0)
+    expect_order_kept(small, times => Measurements.from_summary(larger * times, 30.0, 5.0))
   }
 }
