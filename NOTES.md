@@ -30,6 +30,9 @@ None.
     does.
 13. Asking for rounded shares changes no estimate, interval, ranking or verdict.
 14. A program that imports the package can be released, whichever of README.md's calls it uses.
+15. With estimated strengths, two siblings that plainly differ keep their order, however much more
+    data the larger gets at the same value. README.md gives two limits where they have other
+    siblings.
 
 ## Other rules
 - The only kinds of evidence are hits out of trials, and measurements. Callers can't add their own.

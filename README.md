@@ -96,6 +96,14 @@ toward a stronger pull. **It's infinite if siblings differ by no more than chanc
 or if nothing can tell, as when each has one observation. They then tie, so supply a strength if you
 need them apart.
 
+**A node that plainly differs keeps its own data beside a huge sibling,** however large that one
+gets. Beside web at 5%, in ten thousand trials or a billion, a shop with 19 in 100 gets 15.4%.
+Large siblings that agree can make a strong pull fit best, while a weak one fits better than any
+near it. The weak one is then used, unless it only fits because of nodes with under 5 observations.
+But **one small node may still be pulled in by many large siblings that agree.** That shop keeps
+over 12% beside four with 5% in a million trials each. Beside five it gets 5%, and is called below
+6%.
+
 Values that happen to agree can't say how much values really vary. So **for averages, at a level
 where no node has two values that differ, an estimated strength that would be below 1 is exactly
 1.** A summary with a deviation of 0 has no values that differ. One node at the level whose values
@@ -175,7 +183,7 @@ last column is the squared error of the shops' estimates, divided by that of the
 | Rates near 20% | 600 of 2 | 40 | 91% | 93% | 94% | 95% | 0.1032 |
 | Rates near 20% | 600 of 2 | 3 | 79% | 91% | 93% | 91% | 0.5888 |
 | Rates near 20% | 1 of 3 | 40 | 84% | 86% | 91% | 93% | 0.1794 |
-| Rates near 20% | 1 of 3 | 3 | 64% | 83% | 91% | 95% | 0.7602 |
+| Rates near 20% | 1 of 3 | 3 | 64% | 83% | 91% | 95% | 0.7593 |
 | Rates near 0.2% | 200 of 6 | 2,000 | 93% | 93% | 94% | 91% | 0.0033 |
 | Rates near 0.2% | 200 of 6 | 200 | 66% | 69% | 74% | 83% | 0.0340 |
 | Rates near 0.2% | 1 of 20 | 200 | 75% | 75% | 79% | 94% | 0.1044 |
@@ -183,7 +191,7 @@ last column is the squared error of the shops' estimates, divided by that of the
 | Averages | 200 of 6 | 40 | 91% | 94% | 95% | 95% | 0.0970 |
 | Averages | 600 of 2 | 40 | 93% | 93% | 94% | 95% | 0.1020 |
 | Averages | 1 of 3 | 40 | 85% | 88% | 91% | 93% | 0.1849 |
-| Averages | 1 of 3 | 3 | 68% | 88% | 93% | 93% | 0.7673 |
+| Averages | 1 of 3 | 3 | 68% | 88% | 93% | 93% | 0.7661 |
 
 So intervals are too narrow for **small nodes with few siblings,** above all if the siblings differ
 widely. They also miss often for **rare rates that differ several times over,** at any of these
@@ -353,6 +361,8 @@ Other tests cover:
   nothing is proved about which strength is chosen.
 - That equal values have a deviation of 0 however they're added, that a raised strength is exactly
   1, and that other strengths aren't raised.
+- That two siblings that are 3 standard errors apart keep their order and much of their distance,
+  as the larger gets up to a trillion times its data, on 300 drawn pairs of each kind.
 - That the search finds the strength that fits best, against a fine scan, and that families that
   can't show a difference don't change it.
 - Pooled averages and standard deviations, against exact sums.

@@ -1,7 +1,7 @@
 // Estimates a level's strength from how much its siblings differ.
 
 import ./blending { Strength }
-import ./evidence { Count, Evidence }
+import ./evidence { Evidence }
 
 // At this strength, even one observation gets all but a trillionth of the weight.
 const weakest = 1e-12
@@ -15,6 +15,9 @@ const spacing = 3.0
 // At this strength, a single observation gets half of the weight.
 const weakest_if_exact = 1.0
 
+// A node with fewer observations than this can't stand up to large siblings that agree.
+const enough_to_stand_out = 5
+
 // Each family has one parent's children that have data. The result is infinite if the siblings
 // differ by no more than chance would explain.
 pub fn best_strength<E: Evidence>(families: [List<E>]) -> Strength {
@@ -24,15 +27,24 @@ pub fn best_strength<E: Evidence>(families: [List<E>]) -> Strength {
     result >= 1.0
   }
 
-  counts = compared_counts(families).sorted()
+  // The size of a node that can't be compared with its siblings says nothing about the strength.
+  compared = families.filter(E.can_show_a_difference)
+  counts = compared.flat_map(siblings => siblings.map(sibling => sibling.count())).sorted()
   largest = counts.last() else return F64.infinity()
-  median = F64(counts[counts.size / 2])
+  typical = min(F64(counts[counts.size / 2]), count_limit(compared))
 
-  // The second term counts against a weak pull about as much as two more siblings would. A few tiny
-  // nodes often look wholly unlike by chance, and would otherwise get no pull at all.
-  best = highest_point(weakest, F64(largest) * as_good_as_infinite, strength => {
-    E.log_likelihood(families, strength) - (median / strength).log1p()
-  })
+  // Large siblings that agree favor a strong pull by more and more as their data grows, though a
+  // weak one does them little harm. So a weaker peak wins even if it's lower, unless it's only
+  // there because of tiny nodes.
+  without_tiny = families
+    .map(siblings => siblings.filter(sibling => sibling.count() >= enough_to_stand_out))
+    .filter(siblings => not siblings.is_empty())
+  best = best_peak(
+    weakest,
+    F64(largest) * as_good_as_infinite,
+    strength => fit(families, strength, typical),
+    peak => fit(without_tiny, peak, typical) > fit(without_tiny, peak * spacing, typical),
+  )
 
   strength = best else return F64.infinity()
 
@@ -42,22 +54,30 @@ pub fn best_strength<E: Evidence>(families: [List<E>]) -> Strength {
   if looks_exact { max(strength, weakest_if_exact) } else { strength }
 }
 
-// Returns the count of each node that can be compared with its siblings. The size of any other says
-// nothing about the strength.
-fn compared_counts<E: Evidence>(families: [List<E>]) -> List<Count> {
-  var counts = List<Count>()
-  for siblings in families {
-    if E.can_show_a_difference(siblings) { counts.append(siblings.map(sibling => sibling.count())) }
-  }
+// The second term counts against a weak pull about as much as two more siblings of a typical size
+// would. A few tiny nodes often look wholly unlike by chance, and would otherwise get no pull at
+// all.
+fn fit<E: Evidence>(families: [List<E>], strength: F64, typical_count: F64) -> F64 {
+  E.log_likelihood(families, strength) - (typical_count / strength).log1p()
+}
 
-  counts
+// The most that a node's size counts for, which is four times the largest count that two siblings
+// both reach. Their difference is known little better than the smaller one is, however large the
+// other gets.
+fn count_limit<E: Evidence>(families: [List<E>]) -> F64 {
+  runners_up = families.filter_map(siblings => {
+    siblings.map(sibling => sibling.count()).sorted().get(siblings.size - 2)
+  })
+
+  runners_up.max().map(count => 4.0 * F64(count)) else F64.infinity()
 }
 
 // Returns where `score` is highest, to within 0.1%, or none if no peak beats its value at `high`.
+// But a peak that `wins_anyway` beats everything from there to `high`.
 //
 // It may have several peaks, so it's sampled over the whole range. A sample can be well below the
 // peak beside it, so every peak is climbed before they're compared.
-fn highest_point(low: F64, high: F64, score: fn(F64) -> F64) -> F64? {
+fn best_peak(low: F64, high: F64, score: fn(F64) -> F64, wins_anyway: fn(F64) -> Bool) -> F64? {
   steps = ((high / low).ln() / spacing.ln()).ceil().to_int() else panic("the range is finite")
   points = List.filled_by(steps + 1, at => high / spacing.powi(at))
   samples = points.map(score)
@@ -70,7 +90,7 @@ fn highest_point(low: F64, high: F64, score: fn(F64) -> F64) -> F64? {
     (start, end) = ((points[at] / spacing).ln(), (points[at] * spacing).ln())
     peak = golden_section(start, end, power => score(power.exp())).exp()
     peak_score = score(peak)
-    if peak_score > best_score { (best, best_score) = (peak, peak_score) }
+    if peak_score > best_score or wins_anyway(peak) { (best, best_score) = (peak, peak_score) }
   }
 
   best

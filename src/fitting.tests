@@ -2,6 +2,10 @@ import random { Rng }
 import ./counts { Counts }
 import ./measurements { Measurements }
 
+fn highest_point(low: F64, high: F64, score: fn(F64) -> F64) -> F64? {
+  best_peak(low, high, score, _ => false)
+}
+
 test "the search finds a peak wherever it is" {
   peak = each(2e-12, 0.003, 1.0, 3.2, 777.0, 2e5)
   found = try highest_point(1e-12, 1e6, x => -(x / peak).ln().abs())
@@ -11,6 +15,18 @@ test "the search finds a peak wherever it is" {
 test "the search finds the higher of two peaks" {
   found = try highest_point(1e-12, 1e6, x => max(-(x / 1e4).ln().abs(), 3.0 - x.ln().abs()))
   expect found.is_near(1.0, 0.001)
+}
+
+test "a lower peak can be made to win, if it's nearer the low end" {
+  (favorite, expected) = each((1.0, 1.0), (1e5, 300.0))
+  found = try best_peak(
+    1e-12,
+    1e6,
+    x => max(9.0 - 9.0 * (x / 300.0).ln().abs(), -min(x.ln().abs(), (x / 1e5).ln().abs())),
+    peak => peak.is_near(favorite, favorite / 100.0),
+  )
+
+  expect found.is_near(expected, expected / 1000.0)
 }
 
 test "a score that keeps rising, or is flat, has no peak" {

@@ -72,8 +72,8 @@ fn expect_order_kept<E: Evidence, F>(small: E, large: fn(Int) -> E fails F) {
       part_kept = (shop.value() - web.value()) / (observed(shop) - observed(web))
       expect part_kept > 0.25
 
-      // By now the large node's value is all but certain, so more of its data says nothing new.
-      if times < 1000 { continue }
+      // By now more of the large node's data says nothing new, unless it has yet to see a hit.
+      if times < 1000 or observed(web) == 0.0 { continue }
       expect part_kept.is_near(settled else part_kept, 0.02)
       settled = part_kept
     }
@@ -120,4 +120,19 @@ test "so do averages" {
     small = Measurements.from_summary(size, mean, 5.0)
     expect_order_kept(small, times => Measurements.from_summary(larger * times, 30.0, 5.0))
   }
+}
+
+test "a shop stands out from two huge siblings with a tiny one beside it too" {
+  var tree = rates_of([("a", 50_000, 1_000_000), ("b", 50_000, 1_000_000), ("shop", 19, 100)])
+  tree.add(["tiny"], Counts(each(0, 1), 2))
+  expect node_at(tree.estimate(), "shop").value() > 0.12
+}
+
+test "one small shop may still be pulled in by many large siblings that agree" {
+  expect node_at(beside([1_000_000; 4], 19, 100), "shop").value() > 0.12
+  expect node_at(beside([1_000_000; 5], 19, 100), "shop").verdict(0.06) == :below
+}
+
+test "but not by one, even if it's tiny" {
+  expect node_at(beside([each(1000, 1 << 62)], 4, 4), "shop").value() > 0.5
 }

@@ -112,7 +112,7 @@ test "small shops that plainly differ from large ones don't tie with them" {
     averages.add(["{region}", "small"], Measurements.from_summary(10, -18.0, 10.0))
   }
 
-  expect rates.estimate().strengths[1].is_near(17.0, 1.0)
+  expect rates.estimate().strengths[1].is_near(15.0, 1.0)
   expect averages.estimate().strengths[1].is_near(2.1, 0.1)
 }
 
