@@ -98,14 +98,16 @@ fn drawn_world<E: Evidence, F>(
 }
 
 pub fn world_of_rates(seed: Int, strengths: [F64; 2], chain: Chain = Chain {}) -> World<Counts> {
-  drawn_world(seed, strengths, chain, draw_beta, (edit rng, rate, trials) => {
-    var hits = 0
-    for _ in 0..trials {
-      if rng.chance(rate) { hits += 1 }
-    }
+  drawn_world(seed, strengths, chain, draw_beta, draw_hits)
+}
 
-    Counts(hits, trials)
-  })
+pub fn draw_hits(edit rng: Rng, rate: F64, trials: Int) -> Counts {
+  var hits = 0
+  for _ in 0..trials {
+    if rng.chance(rate) { hits += 1 }
+  }
+
+  Counts(hits, trials)
 }
 
 // A measurement's variance is 1.
@@ -123,7 +125,7 @@ fn draw_normal(edit rng: Rng, mean: F64, strength: F64) -> F64 {
   mean + rng.normal() / strength.sqrt()
 }
 
-fn draw_beta(edit rng: Rng, mean: F64, strength: F64) -> F64 {
+pub fn draw_beta(edit rng: Rng, mean: F64, strength: F64) -> F64 {
   if strength == F64.infinity() { return mean }
   hits = draw_gamma(edit rng, mean * strength)
   hits / (hits + draw_gamma(edit rng, (1.0 - mean) * strength))
