@@ -1,9 +1,10 @@
 // One huge node doesn't drag its small siblings to its own value, or make them look sure.
 
-import random
+import math
+import random { Rng }
 import steady { Counts, Estimate, Evidence, Measurements, Tree }
 import ./samples { node_at, rates_of, summaries_of }
-import ./simulated { draw_beta, draw_hits }
+import ./simulated { draw_beta, draw_hits, draw_normal }
 
 fn holds<E: Evidence>(node: Estimate<E>, truth: F64) -> Bool {
   node.interval().low <= truth <= node.interval().high
@@ -48,4 +49,94 @@ test "beside a huge shop, small ones' intervals still hold their true rates" {
   }
 
   expect F64(held) / 20_000.0 >= 0.85
+}
+
+// These take no longer for a huge node, whose errors are as good as normal.
+fn draw_rate(edit rng: Rng, rate: F64, trials: Int) -> Counts {
+  if trials < 1000 { return draw_hits(edit rng, rate, trials) }
+  hits = F64(trials) * rate + rng.normal() * (F64(trials) * rate * (1.0 - rate)).sqrt()
+  Counts(hits.round().to_int_clamped(0, trials), trials)
+}
+
+fn draw_average(edit rng: Rng, mean: F64, count: Int) -> Measurements {
+  Measurements.from_summary(count, draw_normal(edit rng, mean, F64(count)), 1.0)
+}
+
+// Draws many shops with one true value, beside one or two huge nodes with another. The shops are
+// leaves, or regions of one leaf each.
+fn expect_no_drag<E: Evidence, F>(
+  edit rng: Rng,
+  size: Int,
+  truth: F64,
+  elsewhere: F64,
+  observe: fn(edit Rng, F64, Int) -> E fails F,
+) {
+  var tree = Tree<E>.new()
+  (shops, below) = (rng.between(30, 300), List<Text>.filled(rng.below(2), "only"))
+  for shop in 0..shops { tree.add(["{shop}"] + below, observe(edit rng, truth, size)) }
+  for web in 0..rng.between(1, 2) {
+    tree.add(["web {web}"] + below, observe(edit rng, elsewhere, 1 << rng.between(17, 50)))
+  }
+
+  nodes = tree.estimate().root().children()[..shops].map(node => node.value())
+  dragged = (math.sum_of(nodes, value => value) / F64(shops) - truth) / (elsewhere - truth)
+  expect dragged < 0.3
+}
+
+// A shop's true value is at least two of its own standard errors from the huge nodes'.
+test "drawn shops that are plainly far from a huge sibling stay near their own data" {
+  var rng = random.new(1)
+  for _ in 0..300 {
+    size = rng.between(5, 100)
+    distance = (2.0 + 8.0 * rng.float().powi(2)) / F64(size).sqrt()
+    expect_no_drag(
+      edit rng,
+      size,
+      0.0,
+      if rng.chance(0.5) { distance } else { -distance },
+      draw_average,
+    )
+
+    (truth, elsewhere) = (rng.float().powi(2), rng.float().powi(2))
+    variance = max(truth * (1.0 - truth), elsewhere * (1.0 - elsewhere)) / F64(size)
+    if (truth - elsewhere).abs() >= 2.0 * variance.sqrt() {
+      expect_no_drag(edit rng, size, truth, elsewhere, draw_rate)
+    }
+  }
+}
+
+// The percentage of small shops' intervals that hold the truth, beside nodes of 100,000 at the
+// given paths. All are drawn around 0.2, at a true strength of 40.
+fn percent_held<E: Evidence, F>(
+  huge: [Str],
+  shops: Int,
+  size: Int,
+  around: fn(edit Rng, F64, F64) -> F64,
+  observe: fn(edit Rng, F64, Int) -> E fails F,
+) -> F64 {
+  var rng = random.new(1), held = 0
+  for _ in 0..1000 {
+    var tree = Tree<E>.new()
+    truths = List.filled_by(shops, _ => around(edit rng, 0.2, 40.0))
+    for at, truth in truths { tree.add(["Stores", "{at}"], observe(edit rng, truth, size)) }
+    for name in huge {
+      truth = around(edit rng, 0.2, 40.0)
+      tree.add(name.split('/').list(), observe(edit rng, truth, 100_000))
+    }
+
+    estimates = tree.estimate()
+    for at, truth in truths {
+      if holds(node_at(estimates, "Stores/{at}"), truth) { held += 1 }
+    }
+  }
+
+  F64(held) / F64(10 * shops)
+}
+
+test "one huge node doesn't make intervals too narrow, as a sibling or in its own branch" {
+  set_time_limit(120s)
+  web = each("Stores/web", "Online/web")
+  (shops, size) = each((5, 20), (20, 5), (20, 20), (10, 200), (50, 20))
+  expect percent_held([web], shops, size, draw_beta, draw_rate) >= 85.0
+  expect percent_held([web], shops, size, draw_normal, draw_average) >= 85.0
 }

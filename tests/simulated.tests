@@ -121,7 +121,7 @@ pub fn world_of_averages(
   })
 }
 
-fn draw_normal(edit rng: Rng, mean: F64, strength: F64) -> F64 {
+pub fn draw_normal(edit rng: Rng, mean: F64, strength: F64) -> F64 {
   mean + rng.normal() / strength.sqrt()
 }
 
