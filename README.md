@@ -104,6 +104,13 @@ But **one small node may still be pulled in by many large siblings that agree.**
 over 12% beside four with 5% in a million trials each. Beside five it gets 5%, and is called below
 6%.
 
+Siblings are pulled toward their parent, whose value one huge sibling can set. So **where a family's
+center is more than three standard errors from its parent's observed value, the level's strength is
+weakened** to allow for the excess. Beside web at 30% in 100,000 trials, a hundred shops with 1 in
+20 each get 8%. A node with very little data still leans on web, so **a shop with 0 in 5 may still
+rank above one with 100 in 1,000. A node of another kind belongs in its own branch,** and there web
+leaves those two in the right order.
+
 Values that happen to agree can't say how much values really vary. So **for averages, at a level
 where no node has two values that differ, an estimated strength that would be below 1 is exactly
 1.** A summary with a deviation of 0 has no values that differ. One node at the level whose values
@@ -181,14 +188,14 @@ last column is the squared error of the shops' estimates, divided by that of the
 | Rates near 20% | 4 of 300 | 40 | 93% | 94% | 95% | 94% | 0.0759 |
 | Rates near 20% | 200 of 6 | 40 | 90% | 93% | 95% | 95% | 0.1005 |
 | Rates near 20% | 600 of 2 | 40 | 91% | 93% | 94% | 95% | 0.1032 |
-| Rates near 20% | 600 of 2 | 3 | 79% | 91% | 93% | 91% | 0.5888 |
+| Rates near 20% | 600 of 2 | 3 | 79% | 91% | 93% | 91% | 0.5885 |
 | Rates near 20% | 1 of 3 | 40 | 84% | 86% | 91% | 93% | 0.1794 |
-| Rates near 20% | 1 of 3 | 3 | 64% | 83% | 91% | 95% | 0.7593 |
+| Rates near 20% | 1 of 3 | 3 | 64% | 83% | 91% | 95% | 0.7601 |
 | Rates near 0.2% | 200 of 6 | 2,000 | 93% | 93% | 94% | 91% | 0.0033 |
 | Rates near 0.2% | 200 of 6 | 200 | 66% | 69% | 74% | 83% | 0.0340 |
 | Rates near 0.2% | 1 of 20 | 200 | 75% | 75% | 79% | 94% | 0.1044 |
 | Averages | 4 of 300 | 40 | 95% | 95% | 95% | 95% | 0.0728 |
-| Averages | 200 of 6 | 40 | 91% | 94% | 95% | 95% | 0.0970 |
+| Averages | 200 of 6 | 40 | 91% | 94% | 95% | 95% | 0.0969 |
 | Averages | 600 of 2 | 40 | 93% | 93% | 94% | 95% | 0.1020 |
 | Averages | 1 of 3 | 40 | 85% | 88% | 91% | 93% | 0.1849 |
 | Averages | 1 of 3 | 3 | 68% | 88% | 93% | 93% | 0.7661 |
@@ -363,6 +370,7 @@ Other tests cover:
   1, and that other strengths aren't raised.
 - That two siblings that are 3 standard errors apart keep their order and much of their distance,
   as the larger gets up to a trillion times its data, on 300 drawn pairs of each kind.
+- That drawn shops that are plainly far from one or two huge siblings stay near their own data.
 - That the search finds the strength that fits best, against a fine scan, and that families that
   can't show a difference don't change it.
 - Pooled averages and standard deviations, against exact sums.

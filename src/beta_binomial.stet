@@ -25,7 +25,7 @@ pub fn Beta.log_likelihood(self, seen: Outcomes) -> F64 {
 fn Outcomes.total(self) -> F64 { @hits + @misses }
 
 // Half the G-test statistic for these outcomes, against the rate of `other`.
-fn Outcomes.distance_to(self, other: Outcomes) -> F64 {
+pub fn Outcomes.distance_to(self, other: Outcomes) -> F64 {
   scale = @total() / other.total()
   deviance(@hits, other.hits * scale) + deviance(@misses, other.misses * scale)
 }

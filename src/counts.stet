@@ -56,6 +56,16 @@ pub Counts is Evidence {
     math.sum_of(families, siblings => family_log_likelihood(siblings, strength))
   }
 
+  fn squared_offsets(families: [List<Counts>], strength: F64) -> List<F64> {
+    families.map(siblings => {
+      var parent = Counts.empty()
+      for sibling in siblings { parent = parent.merged(sibling) }
+
+      // The center is known as well as it would be from `strength + 1` times these outcomes.
+      2.0 * (strength + 1.0) * weighted_outcomes(siblings, strength).distance_to(parent.outcomes())
+    })
+  }
+
   // How much trials vary follows from their rate.
   fn deviation(_leaves: [Counts], _all: Counts) -> Deviation? { none }
 
@@ -70,14 +80,7 @@ pub Counts is Evidence {
 fn family_log_likelihood(siblings: [Counts], strength: F64) -> F64 {
   if not Counts.can_show_a_difference(siblings) { return 0.0 }
 
-  // The distribution's mean is the siblings' average rate, weighted by how well each is known.
-  var hits = 0.0, misses = 0.0
-  for sibling in siblings {
-    weight_of_trial = 1.0 / (F64(sibling.trials) + strength)
-    hits += sibling.outcomes().hits * weight_of_trial
-    misses += sibling.outcomes().misses * weight_of_trial
-  }
-
+  Outcomes { hits, misses } = weighted_outcomes(siblings, strength)
   weight = hits + misses
   beta = Beta(Outcomes { hits: strength * hits / weight, misses: strength * misses / weight })
   fit = math.sum_of(siblings, sibling => beta.log_likelihood(sibling.outcomes()))
@@ -85,6 +88,18 @@ fn family_log_likelihood(siblings: [Counts], strength: F64) -> F64 {
   // That mean came from the siblings, so they're closer to it than to the true one. This is Cox and
   // Reid's correction, without which small families would be pulled too hard.
   fit - 0.5 * (weight * (strength + 1.0)).ln()
+}
+
+// The distribution's mean is the rate of these, which weight each sibling by how well it's known.
+fn weighted_outcomes(siblings: [Counts], strength: F64) -> Outcomes {
+  var hits = 0.0, misses = 0.0
+  for sibling in siblings {
+    weight_of_trial = 1.0 / (F64(sibling.trials) + strength)
+    hits += sibling.outcomes().hits * weight_of_trial
+    misses += sibling.outcomes().misses * weight_of_trial
+  }
+
+  Outcomes { hits, misses }
 }
 
 fn Counts.outcomes(self) -> Outcomes { Outcomes { hits: F64(@hits), misses: F64(@trials - @hits) } }

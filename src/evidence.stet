@@ -43,6 +43,10 @@ pub trait Evidence: Plain + Copy {
   // the strength is finite and above zero.
   log_likelihood(families: [List<Self>], strength: F64) -> F64
 
+  // For each of those families, the squared distance from the center that `log_likelihood` gives it
+  // to its parent's observed value, in standard errors of that center.
+  squared_offsets(families: [List<Self>], strength: F64) -> List<F64>
+
   // The one deviation that a whole tree's intervals go by, if they need one and its data shows one.
   // `leaves` has each node's own data, and `all` has it pooled.
   deviation(leaves: [Self], all: Self) -> Deviation?

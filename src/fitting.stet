@@ -1,6 +1,7 @@
 // Estimates a level's strength from how much its siblings differ.
 
-import ./blending { Strength }
+import math
+import ./blending { Strength, own_weight }
 import ./evidence { Evidence }
 
 // At this strength, even one observation gets all but a trillionth of the weight.
@@ -17,6 +18,10 @@ const weakest_if_exact = 1.0
 
 // A node with fewer observations than this can't stand up to large siblings that agree.
 const enough_to_stand_out = 5
+
+// The squared offset that's put down to chance, which is three standard errors. At two, one lucky
+// tiny shop often weakens the pull on rare rates.
+const chance_offset = 9.0
 
 // Each family has one parent's children that have data. The result is infinite if the siblings
 // differ by no more than chance would explain.
@@ -46,7 +51,8 @@ pub fn best_strength<E: Evidence>(families: [List<E>]) -> Strength {
     peak => fit(without_tiny, peak, typical) > fit(without_tiny, peak * spacing, typical),
   )
 
-  strength = best else return F64.infinity()
+  fitted = best else return F64.infinity()
+  strength = fitted / spread_around_parents(families, fitted)
 
   // Values that happen to agree can't say how much values really vary. The search still covers the
   // weaker strengths, or it could miss their peak and answer infinity.
@@ -59,6 +65,20 @@ pub fn best_strength<E: Evidence>(families: [List<E>]) -> Strength {
 // all.
 fn fit<E: Evidence>(families: [List<E>], strength: F64, typical_count: F64) -> F64 {
   E.log_likelihood(families, strength) - (typical_count / strength).log1p()
+}
+
+// A fitted strength says how much siblings vary around their own center. But they're pulled toward
+// their parent, which one huge sibling can take far from there. This returns how many times more
+// they vary around that, counting only what chance doesn't explain.
+fn spread_around_parents<E: Evidence>(families: [List<E>], strength: F64) -> F64 {
+  var excess = 0.0, weight = 0.0
+  for at, offset in E.squared_offsets(families, strength) {
+    if not E.can_show_a_difference(families[at]) { continue }
+    excess += max(offset - chance_offset, 0.0)
+    weight += math.sum_of(families[at], sibling => own_weight(sibling.count(), strength))
+  }
+
+  1.0 + excess / weight
 }
 
 // The most that a node's size counts for, which is four times the largest count that two siblings

@@ -122,26 +122,35 @@ pub Measurements is Evidence {
   fn log_likelihood(families: [List<Measurements>], strength: F64) -> F64 {
     var within = 0.0, between = 0.0, freedom = 0.0, log_determinant = 0.0
     for siblings in families {
-      var mean = 0.0, total_weight = 0.0
+      center = center_of(siblings, strength)
+      between += center.squares
       for sibling in siblings {
-        count = F64(sibling.count)
-        weight = count * strength / (count + strength)
-        distance = sibling.mean - mean
-        portion = weight / (total_weight + weight)
-        between += distance * distance * total_weight * portion
-        mean += distance * portion
-        total_weight += weight
-
         within += sibling.squares
-        freedom += count
-        log_determinant += (count / strength).log1p()
+        freedom += F64(sibling.count)
+        log_determinant += (F64(sibling.count) / strength).log1p()
       }
 
       freedom -= 1.0
-      log_determinant += total_weight.ln()
+      log_determinant += center.weight.ln()
     }
 
     -0.5 * (freedom * log_of_growth(within, between) + log_determinant)
+  }
+
+  fn squared_offsets(families: [List<Measurements>], strength: F64) -> List<F64> {
+    var offsets = List<F64>(), squares = 0.0, freedom = 0.0
+    for siblings in families {
+      center = center_of(siblings, strength)
+      var parent = Measurements.empty()
+      for sibling in siblings { parent = parent.merged(sibling) }
+
+      offsets.push(center.weight * (center.mean - parent.mean).powi(2))
+      squares += center.squares + math.sum_of(siblings, sibling => sibling.squares)
+      freedom += F64(parent.count - 1)
+    }
+
+    // The variance within a node that fits best is `squares / freedom`.
+    offsets.map(offset => if squares == 0.0 { 0.0 } else { offset / squares * freedom })
   }
 
   fn deviation(leaves: [Measurements], all: Measurements) -> Deviation? {
@@ -151,6 +160,25 @@ pub Measurements is Evidence {
   fn interval(estimate: Value, worth: Worth, deviation: Deviation?, z: Quantile) -> Interval {
     normal_interval(estimate, worth, deviation, z)
   }
+}
+
+// Siblings' average, with each weighted by how well it's known. `weight` is the number of values
+// that it's worth, and `squares` is the weighted sum of their squared distances from it.
+data Center { mean: F64, weight: F64, squares: F64 }
+
+fn center_of(siblings: [Measurements], strength: F64) -> Center {
+  var center = Center { mean: 0.0, weight: 0.0, squares: 0.0 }
+  for sibling in siblings {
+    count = F64(sibling.count)
+    weight = count * strength / (count + strength)
+    distance = sibling.mean - center.mean
+    portion = weight / (center.weight + weight)
+    center.squares += distance * distance * center.weight * portion
+    center.mean += distance * portion
+    center.weight += weight
+  }
+
+  center
 }
 
 // Returns the square root of the groups' sample variances, averaged with weights of each one's

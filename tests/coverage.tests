@@ -49,9 +49,9 @@ test "intervals for rates hold the truth as often as README.md says" {
   expect for_rates(4, 300, 40.0) == "93% 94% 95% 94% 0.0759"
   expect for_rates(200, 6, 40.0) == "90% 93% 95% 95% 0.1005"
   expect for_rates(600, 2, 40.0) == "91% 93% 94% 95% 0.1032"
-  expect for_rates(600, 2, 3.0) == "79% 91% 93% 91% 0.5888"
+  expect for_rates(600, 2, 3.0) == "79% 91% 93% 91% 0.5885"
   expect for_rates(1, 3, 40.0) == "84% 86% 91% 93% 0.1794"
-  expect for_rates(1, 3, 3.0) == "64% 83% 91% 95% 0.7593"
+  expect for_rates(1, 3, 3.0) == "64% 83% 91% 95% 0.7601"
 }
 
 test "so do those for rare rates" {
@@ -79,7 +79,7 @@ test "where rare rates differ widely, nearly every miss is a low end that's too 
 test "intervals for averages hold the truth as often as README.md says" {
   set_time_limit(120s)
   expect for_averages(4, 300, 40.0) == "95% 95% 95% 95% 0.0728"
-  expect for_averages(200, 6, 40.0) == "91% 94% 95% 95% 0.0970"
+  expect for_averages(200, 6, 40.0) == "91% 94% 95% 95% 0.0969"
   expect for_averages(600, 2, 40.0) == "93% 93% 94% 95% 0.1020"
   expect for_averages(1, 3, 40.0) == "85% 88% 91% 93% 0.1849"
   expect for_averages(1, 3, 3.0) == "68% 88% 93% 93% 0.7661"

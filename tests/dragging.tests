@@ -3,7 +3,7 @@
 import math
 import random { Rng }
 import steady { Counts, Estimate, Evidence, Measurements, Tree }
-import ./samples { node_at, rates_of, summaries_of }
+import ./samples { node_at, observed, rates_of, summaries_of }
 import ./simulated { draw_beta, draw_hits, draw_normal }
 
 fn holds<E: Evidence>(node: Estimate<E>, truth: F64) -> Bool {
@@ -22,7 +22,14 @@ test "a hundred small shops stay near their own rate" {
   }
 }
 
-test "and near their own average" {
+test "a shop with no returns may still rank above a worse one, unless web has its own branch" {
+  (web, stores, level, first) = each(("web", "", 1, "five"), ("Online/web", "Stores/", 2, "bad"))
+  var tree = rates_of([(web, 30_000, 100_000), ("{stores}bad", 100, 1000), ("{stores}five", 0, 5)])
+  for shop in 0..100 { tree.add("{stores}{shop}".split('/').list(), Counts(1, 20)) }
+  expect tree.estimate().ranked(level, :highest_first)[1].name() == first
+}
+
+test "small shops stay near their own average" {
   var tree = summaries_of([("web", 100_000, 40.0, 5.0)])
   for shop in 0..100 {
     tree.add(["{shop}"], Measurements.from_summary(5, 30.0, 5.0))
@@ -78,8 +85,10 @@ fn expect_no_drag<E: Evidence, F>(
     tree.add(["web {web}"] + below, observe(edit rng, elsewhere, 1 << rng.between(17, 50)))
   }
 
-  nodes = tree.estimate().root().children()[..shops].map(node => node.value())
-  dragged = (math.sum_of(nodes, value => value) / F64(shops) - truth) / (elsewhere - truth)
+  estimates = tree.estimate()
+  nodes = estimates.root().children()
+  moved = math.sum_of(nodes[..shops], node => node.value() - observed(node))
+  dragged = moved / math.sum_of(nodes[..shops], node => elsewhere - observed(node))
   expect dragged < 0.3
 }
 

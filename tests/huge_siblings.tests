@@ -1,8 +1,8 @@
 // A node that plainly differs keeps its own data, however large its siblings are.
 
 import random
-import steady { Counts, Estimate, Estimates, Evidence, Measurements, Tree }
-import ./samples { node_at, rates_of, summaries_of }
+import steady { Counts, Estimates, Evidence, Measurements, Tree }
+import ./samples { node_at, observed, rates_of, summaries_of }
 
 fn expect_first<E: Evidence>(estimates: Estimates<E>, name: Str) {
   expect estimates.ranked(1, :highest_first)[0].name() == name
@@ -55,8 +55,6 @@ test "and a small region's rate" {
     expect node.value() > 0.12 and node.verdict(0.06) != :below
   }
 }
-
-fn observed<E: Evidence>(node: Estimate<E>) -> F64 { node.observed() else panic("it has data") }
 
 // Puts a small node beside a large one, whose data is multiplied more and more times. They're
 // leaves under the root, leaves in one region, or regions of one leaf each.

@@ -44,6 +44,8 @@ pub fn node_at<E: Evidence>(estimates: Estimates<E>, name: Str) -> Estimate<E> {
   estimates.get(name.split('/').list()) else panic("there's no {name}")
 }
 
+pub fn observed<E: Evidence>(node: Estimate<E>) -> F64 { node.observed() else panic("it has data") }
+
 pub fn shops_with_little_data() -> Tree<Counts> {
   rates_of([("a", 50, 1000), ("tiny", 1, 2), ("zero", 0, 20), ("none", 0, 0)])
 }
