@@ -1,7 +1,9 @@
 # Notes
 
 ## Open questions about the spec
-None.
+- **Should two huge siblings be allowed to make their small ones look sure?** They are. The ticket
+  only rules that out for one. Two do say something about the strength, so they lift its cap, but
+  so little that small siblings' 95% intervals held the truth 77% of the time.
 
 ## Rules that must always hold
 1. An estimate lies between the node's own observed value and its parent's estimate.

@@ -107,8 +107,9 @@ over 12% beside four with 5% in a million trials each. Beside five it gets 5%, a
 Siblings are pulled toward their parent, whose value one huge sibling can set. So **where a family's
 center is more than three standard errors from its parent's observed value, the level's strength is
 weakened** to allow for the excess. Beside web at 30% in 100,000 trials, a hundred shops with 1 in
-20 each get 8%. A node with very little data still leans on web, so **a shop with 0 in 5 may still
-rank above one with 100 in 1,000. A node of another kind belongs in its own branch,** and there web
+20 each get 8%, though they'd be pulled harder if many ordinary families shared their level's
+strength. A node with very little data still leans on web, so **a shop with 0 in 5 may still rank
+above one with 100 in 1,000. A node of another kind belongs in its own branch,** and there web
 leaves those two in the right order.
 
 Values that happen to agree can't say how much values really vary. So **for averages, at a level
@@ -151,9 +152,11 @@ observations at or under it and a strength of `k` has
 At a supplied strength of infinity, a node is worth what its parent is. If `n` and `k` are both 0,
 or its parent's worth is 0, its worth is 0. An estimated strength is rough, so here only, even if
 it's infinite, it's capped at a quarter of the square root of the sum of the squared counts of its
-level's nodes. A supplied one is never capped. A node's data counts in its parent's worth too, so
-one that has most of that data can be worth more than its parent: an only child with 100
-observations is worth 119 at an estimated strength.
+level's nodes. One huge node says little about a strength, so in that sum, no count is more than
+four times the largest that two siblings at the level both reach, if any two have data. A supplied
+strength is never capped. A node's data counts in its parent's worth too, so one that has most of
+that data can be worth more than its parent: an only child with 100 observations is worth 119 at an
+estimated strength.
 
 Its **interval** goes by that worth, and by `z`, the confidence's two-sided normal quantile.
 - For a rate, it's Wilson's score interval, with the estimate as the rate and the worth as the
@@ -189,21 +192,25 @@ last column is the squared error of the shops' estimates, divided by that of the
 | Rates near 20% | 200 of 6 | 40 | 90% | 93% | 95% | 95% | 0.1005 |
 | Rates near 20% | 600 of 2 | 40 | 91% | 93% | 94% | 95% | 0.1032 |
 | Rates near 20% | 600 of 2 | 3 | 79% | 91% | 93% | 91% | 0.5885 |
-| Rates near 20% | 1 of 3 | 40 | 84% | 86% | 91% | 93% | 0.1794 |
-| Rates near 20% | 1 of 3 | 3 | 64% | 83% | 91% | 95% | 0.7601 |
+| Rates near 20% | 1 of 3 | 40 | 92% | 88% | 92% | 93% | 0.1794 |
+| Rates near 20% | 1 of 3 | 3 | 70% | 84% | 92% | 95% | 0.7601 |
 | Rates near 0.2% | 200 of 6 | 2,000 | 93% | 93% | 94% | 91% | 0.0033 |
 | Rates near 0.2% | 200 of 6 | 200 | 66% | 69% | 74% | 83% | 0.0340 |
 | Rates near 0.2% | 1 of 20 | 200 | 75% | 75% | 79% | 94% | 0.1044 |
 | Averages | 4 of 300 | 40 | 95% | 95% | 95% | 95% | 0.0728 |
 | Averages | 200 of 6 | 40 | 91% | 94% | 95% | 95% | 0.0969 |
 | Averages | 600 of 2 | 40 | 93% | 93% | 94% | 95% | 0.1020 |
-| Averages | 1 of 3 | 40 | 85% | 88% | 91% | 93% | 0.1849 |
-| Averages | 1 of 3 | 3 | 68% | 88% | 93% | 93% | 0.7661 |
+| Averages | 1 of 3 | 40 | 92% | 89% | 92% | 93% | 0.1849 |
+| Averages | 1 of 3 | 3 | 75% | 89% | 94% | 93% | 0.7661 |
 
 So intervals are too narrow for **small nodes with few siblings,** above all if the siblings differ
 widely. They also miss often for **rare rates that differ several times over,** at any of these
 sizes, and even if the true strength is supplied. Nearly every miss there is a low end that's too
 high, so trust `:above` less than `:below`.
+
+Beside one shop with 100,000 sales, the intervals of twenty with 20 sales each held the truth 91% of
+the time, at a true strength of 40. **Beside two such shops, they did 77% of the time,** since the
+strength then rests on how far apart those two happen to be.
 
 **Among many verdicts, some are wrong by chance,** and nothing corrects for how many you ask for. In
 the second row, 5,164 shops were called above or below 20%, and 46 of them were on the other side.
@@ -359,7 +366,7 @@ has only a list of rows and the formulas above. That also covers these, which ar
 
 Other tests cover:
 - That `z` is right to within 1e-9, at 50,000 confidences.
-- How often intervals hold the truth, for each row of that table.
+- How often intervals hold the truth, for each row of that table, and beside huge nodes.
 - That asking for rounded shares changes no estimate, interval, ranking or verdict. The call only
   reads the estimates, which the compiler checks too.
 - When a tiny shop comes first: the formula for its reach, and each example above.

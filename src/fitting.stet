@@ -84,7 +84,7 @@ fn spread_around_parents<E: Evidence>(families: [List<E>], strength: F64) -> F64
 // The most that a node's size counts for, which is four times the largest count that two siblings
 // both reach. Their difference is known little better than the smaller one is, however large the
 // other gets.
-fn count_limit<E: Evidence>(families: [List<E>]) -> F64 {
+pub fn count_limit<E: Evidence>(families: [List<E>]) -> F64 {
   runners_up = families.filter_map(siblings => {
     siblings.map(sibling => sibling.count()).sorted().get(siblings.size - 2)
   })

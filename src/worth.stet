@@ -3,6 +3,7 @@
 import math
 import ./blending { Strength }
 import ./evidence { Count, Evidence }
+import ./fitting { count_limit }
 
 pub type Worth = F64 where 0.0 <= it <= F64.max_value()
 
@@ -24,8 +25,9 @@ pub fn worth_of(count: Count, strength: Strength, parent: Worth) -> Worth {
 // The most that a level's estimated strength counts for in its worths, since it's only rough. Each
 // family has one parent's children that have data.
 pub fn strength_cap<E: Evidence>(families: [List<E>]) -> Strength {
+  limit = count_limit(families)
   squares = math.sum_of(families, siblings => {
-    math.sum_of(siblings, sibling => F64(sibling.count()).powi(2))
+    math.sum_of(siblings, sibling => min(F64(sibling.count()), limit).powi(2))
   })
 
   squares.sqrt() / 4.0

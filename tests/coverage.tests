@@ -50,8 +50,8 @@ test "intervals for rates hold the truth as often as README.md says" {
   expect for_rates(200, 6, 40.0) == "90% 93% 95% 95% 0.1005"
   expect for_rates(600, 2, 40.0) == "91% 93% 94% 95% 0.1032"
   expect for_rates(600, 2, 3.0) == "79% 91% 93% 91% 0.5885"
-  expect for_rates(1, 3, 40.0) == "84% 86% 91% 93% 0.1794"
-  expect for_rates(1, 3, 3.0) == "64% 83% 91% 95% 0.7601"
+  expect for_rates(1, 3, 40.0) == "92% 88% 92% 93% 0.1794"
+  expect for_rates(1, 3, 3.0) == "70% 84% 92% 95% 0.7601"
 }
 
 test "so do those for rare rates" {
@@ -81,8 +81,8 @@ test "intervals for averages hold the truth as often as README.md says" {
   expect for_averages(4, 300, 40.0) == "95% 95% 95% 95% 0.0728"
   expect for_averages(200, 6, 40.0) == "91% 94% 95% 95% 0.0969"
   expect for_averages(600, 2, 40.0) == "93% 93% 94% 95% 0.1020"
-  expect for_averages(1, 3, 40.0) == "85% 88% 91% 93% 0.1849"
-  expect for_averages(1, 3, 3.0) == "68% 88% 93% 93% 0.7661"
+  expect for_averages(1, 3, 40.0) == "92% 89% 92% 93% 0.1849"
+  expect for_averages(1, 3, 3.0) == "75% 89% 94% 93% 0.7661"
 }
 
 test "among many verdicts, some are wrong by chance" {

@@ -95,7 +95,18 @@ fn nearest_multiple(number: Int, step: Int) -> Int {
 
 // The most that an estimated strength counts for in the worths at a level.
 pub fn Model.cap(self, level: Int) -> F64 {
-  squares = @paths().sum(path => if path.size == level { @count(path).pow(2) } else { 0 })
+  nodes = @paths().filter(path => path.size == level)
+  var shared = 0
+  for a in nodes {
+    for b in nodes {
+      if a != b and parent_of(a) == parent_of(b) { shared = max(shared, min(@count(a), @count(b))) }
+    }
+  }
+
+  squares = nodes.sum(path => {
+    (if shared == 0 { @count(path) } else { min(@count(path), 4 * shared) }).pow(2)
+  })
+
   0.25 * F64(squares).sqrt()
 }
 

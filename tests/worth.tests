@@ -54,6 +54,14 @@ test "so is a finite one" {
   expect estimates.all().map(node => node.worth()) == at_the_cap.all().map(node => node.worth())
 }
 
+test "in the cap, a huge node counts for four times the most that two siblings both have" {
+  tree = rates_of([("x/a", 5, 100), ("x/b", 10, 200), (each("x/web", "y/web"), 50_000, 1_000_000)])
+  limit = if tree.estimate().get(["y"]) is none { 800.0 } else { 400.0 }
+  cap = (100.0.powi(2) + 200.0.powi(2) + limit.powi(2)).sqrt() / 4.0
+  expect tree.estimate([:fixed(9.0), :estimated]).all().map(node => node.worth())
+    == tree.estimate([:fixed(9.0), :fixed(cap)]).all().map(node => node.worth())
+}
+
 test "a level with no data has a cap of 0, so it's worth nothing unless its strength is supplied" {
   tree = rates_of([("a", 5, 100), ("b/new", 0, 0)])
   expect worth(tree.estimate([:fixed(100.0), :estimated]), "b/new") == "0.000"
