@@ -7,7 +7,7 @@ import ./steady {
 }
 import ./src/blending { is_blend_of, is_modest, is_weight_of, own_weight }
 import ./src/confidence { normal_quantile }
-import ./src/interval
+import ./src/interval { Deviation, normal_interval }
 
 pub proof fn rates_keep_the_rules(node: Estimate<Counts>) {
   claim lies_between(node)
@@ -150,6 +150,20 @@ pub proof fn no_average_is_surer_without_data(
       node.deviation(),
       z,
     )
+  }
+}
+
+// Whatever the other nodes have, an average's interval is at least as wide as the standard deviation
+// of its own values would make it.
+pub proof fn no_average_is_surer_than_its_values(
+  node: Estimate<Measurements>,
+  confidence: Confidence,
+) {
+  claim if node.evidence().standard_deviation() is some(own)
+      and Deviation.of(own) is some(deviation)
+      and normal_quantile(confidence) returns z
+      and node.interval(confidence) returns ends {
+    ends.covers(normal_interval(node.value(), node.worth(), deviation, z))
   }
 }
 

@@ -91,7 +91,6 @@ fn Twins.expect_agreement(self, choices: [Choice; 3]) {
     if pulls[at] is :estimated { min(strengths[at], @model.cap(at + 1)) } else { strengths[at] }
   })
 
-  deviation = @model.deviation()
   expect estimates.all().map(node => node.path()) == paths
   for path in paths {
     node = estimates.get(path) else panic("the tree has lost {path}")
@@ -100,7 +99,7 @@ fn Twins.expect_agreement(self, choices: [Choice; 3]) {
     @expect_values(node, path, strengths)
     @expect_shares(node, path, strengths)
     expect_rounded_shares(node)
-    @expect_interval(node, @model.worth(path, capped), deviation)
+    @expect_interval(node, @model.worth(path, capped), @model.deviation(path))
   }
 
   for level in -1..=@tree.depth() + 1 {

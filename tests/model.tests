@@ -128,7 +128,7 @@ fn Model.variance(self, path: [Text]) -> F64 {
 }
 
 // The whole tree's deviation, or 0 if no two values differ.
-pub fn Model.deviation(self) -> F64 {
+fn Model.tree_deviation(self) -> F64 {
   var total = 0.0, weights = 0.0
   for path in @paths() {
     if @children(path).is_empty() and @count(path) > 0 {
@@ -138,6 +138,12 @@ pub fn Model.deviation(self) -> F64 {
   }
 
   if total > 0.0 { (total / weights).sqrt() } else { @variance([]).sqrt() }
+}
+
+// The deviation in a node's interval.
+pub fn Model.deviation(self, path: [Text]) -> F64 {
+  if @count(path) >= 2 { return max(@variance(path).sqrt(), @tree_deviation()) }
+  if path.is_empty() { 0.0 } else { @deviation(parent_of(path)) }
 }
 
 // Wilson's score interval, as textbooks give it, with both parts of each fraction multiplied by n.
