@@ -35,6 +35,8 @@
 15. With estimated strengths, two siblings that plainly differ keep their order, however much more
     data the larger gets at the same value. README.md gives two limits where they have other
     siblings.
+16. No average's interval is narrower than the whole tree's deviation would make it, or than the
+    standard deviation of its own values would. Deviations change no estimate, strength or worth.
 
 ## Other rules
 - The only kinds of evidence are hits out of trials, and measurements. Callers can't add their own.

@@ -161,13 +161,15 @@ estimated strength.
 Its **interval** goes by that worth, and by `z`, the confidence's two-sided normal quantile.
 - For a rate, it's Wilson's score interval, with the estimate as the rate and the worth as the
   number of trials. At a worth of 0, it's 0 to 1.
-- For an average, it's the estimate ± `z * deviation / √worth`. The deviation is the square root of
-  the leaves' sample variances, averaged with weights of each leaf's count less one. If no leaf has
-  values that differ, it's the standard deviation of all the tree's values. If no two of those
-  differ, or at a worth of 0, the interval is from minus infinity to infinity.
+- For an average, it's the estimate ± `z * deviation / √worth`. A node with at least two values at
+  or under it uses their sample standard deviation or the whole tree's deviation, whichever is
+  larger. Any other node uses its parent's. If no two of the tree's values differ, or at a worth of
+  0, the interval is from minus infinity to infinity.
 
-**Averages assume one deviation for the whole tree.** So a node whose values vary more than the
-others' gets too narrow an interval, and one whose values vary less gets too wide a one.
+**The whole tree's deviation** is the square root of the leaves' sample variances, averaged with
+weights of each leaf's count less one. If no leaf has values that differ, it's the standard
+deviation of all the tree's values. It's a floor, so a node whose values vary less than the others'
+gets too wide an interval. Estimated strengths still assume that values vary equally in every node.
 
 A **cautious ranking** goes by the low ends, from the highest down, or for `:lowest_first` by the
 high ends, from the lowest up. Its ties, its least count and the nodes that it leaves out are those
@@ -197,11 +199,11 @@ last column is the squared error of the shops' estimates, divided by that of the
 | Rates near 0.2% | 200 of 6 | 2,000 | 93% | 93% | 94% | 91% | 0.0033 |
 | Rates near 0.2% | 200 of 6 | 200 | 66% | 69% | 74% | 83% | 0.0340 |
 | Rates near 0.2% | 1 of 20 | 200 | 75% | 75% | 79% | 94% | 0.1044 |
-| Averages | 4 of 300 | 40 | 95% | 95% | 95% | 95% | 0.0728 |
-| Averages | 200 of 6 | 40 | 91% | 94% | 95% | 95% | 0.0969 |
-| Averages | 600 of 2 | 40 | 93% | 93% | 94% | 95% | 0.1020 |
-| Averages | 1 of 3 | 40 | 92% | 89% | 92% | 93% | 0.1849 |
-| Averages | 1 of 3 | 3 | 75% | 89% | 94% | 93% | 0.7661 |
+| Averages | 4 of 300 | 40 | 96% | 95% | 95% | 95% | 0.0728 |
+| Averages | 200 of 6 | 40 | 93% | 94% | 95% | 95% | 0.0969 |
+| Averages | 600 of 2 | 40 | 95% | 94% | 95% | 96% | 0.1020 |
+| Averages | 1 of 3 | 40 | 93% | 90% | 92% | 93% | 0.1849 |
+| Averages | 1 of 3 | 3 | 78% | 90% | 94% | 94% | 0.7661 |
 
 So intervals are too narrow for **small nodes with few siblings,** above all if the siblings differ
 widely. They also miss often for **rare rates that differ several times over,** at any of these
@@ -290,8 +292,8 @@ only tested:
 - **That a call returns,** and doesn't panic.
 - **That a node's observed value is the right rate or average for its data.** The rules for
   estimates take that value as given.
-- **That an interval is as wide as it should be.** Verdicts and cautious rankings are proved to
-  follow the intervals, whatever their width.
+- **That an interval is as wide as it should be,** for its worth and deviation. Verdicts and
+  cautious rankings are proved to follow the intervals, whatever their width.
 
 Evidence:
 - Counts and measurements are refused just when they're out of range. A list's count is its size,
@@ -350,6 +352,9 @@ Intervals and verdicts:
   That no NaN gets into an interval, and that a rate's high end is at most 1, are checked on every
   call.
 - A node with no data has an interval that covers all of its parent's.
+- An average's interval is at least as wide as its own values' standard deviation would make it, and
+  as the whole tree's deviation would. A node with under two values uses its parent's deviation.
+  Working out those two deviations is only tested.
 - A verdict is `:too_little_data` just when the node is under the least count, which is 5 unless you
   give another. Otherwise it's `:above` just when the low end is above the target, and `:below` just
   when the high end is below it. So it never puts a node on the other side from its estimate.
@@ -362,7 +367,7 @@ has only a list of rows and the formulas above. That also covers these, which ar
 - That the shares rebuild the estimate, to within rounding.
 - Which ancestors' shares are rounded the other way, where the nearest values don't sum to one.
 - The formula beyond the limits of its proof, on huge and tiny averages.
-- Just what the worths, their cap, the deviation and the ends of the intervals are.
+- Just what the worths, their cap, the deviations and the ends of the intervals are.
 
 Other tests cover:
 - That `z` is right to within 1e-9, at 50,000 confidences.

@@ -153,8 +153,8 @@ pub proof fn no_average_is_surer_without_data(
   }
 }
 
-// Whatever the other nodes have, an average's interval is at least as wide as the standard deviation
-// of its own values would make it.
+// Whatever the other nodes have, an average's interval is at least as wide as the standard
+// deviation of its own values would make it.
 pub proof fn no_average_is_surer_than_its_values(
   node: Estimate<Measurements>,
   confidence: Confidence,
@@ -164,6 +164,39 @@ pub proof fn no_average_is_surer_than_its_values(
       and normal_quantile(confidence) returns z
       and node.interval(confidence) returns ends {
     ends.covers(normal_interval(node.value(), node.worth(), deviation, z))
+  }
+
+  own = node.evidence().standard_deviation() else return
+  if Deviation.of(own) is some(less) and normal_quantile(confidence) returns z {
+    interval.more_deviation_never_narrows(node.value(), node.worth(), less, node.deviation(), z)
+  }
+}
+
+// Or as the whole tree's deviation would. Where the tree has none, the interval has no ends.
+pub proof fn no_average_is_surer_than_its_tree(
+  node: Estimate<Measurements>,
+  confidence: Confidence,
+) {
+  claim if normal_quantile(confidence) returns z and node.interval(confidence) returns ends {
+    ends.covers(normal_interval(node.value(), node.worth(), node.least_deviation(), z))
+  }
+
+  if node.least_deviation() is some(least) and normal_quantile(confidence) returns z {
+    interval.more_deviation_never_narrows(node.value(), node.worth(), least, node.deviation(), z)
+  }
+}
+
+// A node with at least two values goes by the larger of their deviation and the whole tree's, and
+// any other goes by its parent's.
+pub proof fn each_average_has_its_deviation(node: Estimate<Measurements>) {
+  claim if node.evidence().standard_deviation() is some(own)
+      and node.least_deviation() is some(least)
+      and node.deviation() is some(used) {
+    used == if own > least { own } else { least }
+  }
+
+  claim if node.evidence().count < 2 and node.parent() is some(parent) {
+    identical(node.deviation(), parent.deviation())
   }
 }
 

@@ -69,6 +69,8 @@ pub Counts is Evidence {
   // How much trials vary follows from their rate.
   fn deviation(_leaves: [Counts], _all: Counts) -> Deviation? { none }
 
+  fn spread(self) -> F64? { none }
+
   fn interval(estimate: Value, worth: Worth, _deviation: Deviation?, z: Quantile) -> Interval {
     wilson_interval(estimate, worth, z)
   }

@@ -14,11 +14,13 @@ import ./worth { Worth, worth_of }
 // The estimates for a tree as it was when they were made.
 pub type Estimates<E: Evidence> {
   hierarchy: Hierarchy,
-  // These three are indexed by a node's id.
+  // These four are indexed by a node's id.
   pooled: List<E>,
   values: List<Value>,
   worths: List<Worth>,
-  deviation: Deviation?,
+  // A node with too little data to have a spread has its parent's.
+  spreads: List<F64>,
+  least_deviation: Deviation?,
   // The strength that was used at each level, starting with the root's children.
   pub readonly strengths: List<Strength>,
 }
@@ -31,6 +33,11 @@ pub type Estimates<E: Evidence> {
   claim @worths.size == @values.size
   claim every id in 1..@worths.size {
     if @pooled[id].count() == 0 { @worths[id] <= @worths[@hierarchy.nodes[id].parent] }
+  }
+
+  claim @spreads.size == @values.size and identical(@spreads[root], @pooled[root].spread() else 0.0)
+  claim every id in 1..@spreads.size {
+    identical(@spreads[id], @pooled[id].spread() else @spreads[@hierarchy.nodes[id].parent])
   }
 
   claim @strengths.size == @hierarchy.depth
@@ -66,7 +73,7 @@ internal fn Estimates.new(
   take pooled: List<E>,
   take strengths: List<Strength>,
   capped_strengths: [Strength],
-  deviation: Deviation?,
+  least_deviation: Deviation?,
 ) -> Estimates<E> {
   require pooled.size == hierarchy.nodes.size, strengths.size == hierarchy.depth
   require capped_strengths.size == strengths.size
@@ -76,15 +83,17 @@ internal fn Estimates.new(
 
   var values: List<Value> = [pooled[root].observed() else panic("the root has data")]
   var worths: List<Worth> = [F64(pooled[root].count())]
+  var spreads: List<F64> = [pooled[root].spread() else 0.0]
   for id in 1..pooled.size {
     invariant values.size == id and pooled[root].observed() == values[root]
 
     node = hierarchy.nodes[id]
     values.push(pulled_toward(values[node.parent], pooled[id], strengths[node.level - 1]))
     worths.push(worth_of(pooled[id].count(), capped_strengths[node.level - 1], worths[node.parent]))
+    spreads.push(pooled[id].spread() else spreads[node.parent])
   }
 
-  Estimates { hierarchy, pooled, values, worths, deviation, strengths }
+  Estimates { hierarchy, pooled, values, worths, spreads, least_deviation, strengths }
 }
 
 fn pulled_toward<E: Evidence>(parent: Value, evidence: E, strength: Strength) -> Value {
@@ -273,8 +282,11 @@ pub spec fn Estimate.is_sibling_of(self, other: Estimate<E>) -> Bool {
 // The strength at the node's level. Nothing pulls on the root.
 pub spec fn Estimate.strength(self) -> Strength { @estimates.strengths.get(@level() - 1) else 0.0 }
 
+// The deviation of the whole tree that the node is in.
+pub spec fn Estimate.least_deviation(self) -> F64? { @estimates.least_deviation }
+
 // The deviation that the node's interval goes by.
-pub spec fn Estimate.deviation(self) -> F64? { @estimates.deviation }
+pub spec fn Estimate.deviation(self) -> F64? { @own_or_least_deviation() }
 
 // The estimated rate or average.
 pub fn Estimate.value(self) -> F64 { @estimates.values[@id] }
@@ -290,7 +302,13 @@ pub fn Estimate.interval(self, confidence: Confidence = default_confidence) -> I
 fn Estimate.interval_at(self, z: Quantile) -> Interval {
   claim result.low <= @value() <= result.high
 
-  E.interval(@value(), @worth(), @estimates.deviation, z)
+  E.interval(@value(), @worth(), @own_or_least_deviation(), z)
+}
+
+fn Estimate.own_or_least_deviation(self) -> Deviation? {
+  least = try @estimates.least_deviation
+  spread = @estimates.spreads[@id]
+  if spread > least { spread } else { least }
 }
 
 pub type Target = F64 where not it.is_nan()

@@ -47,9 +47,13 @@ pub trait Evidence: Plain + Copy {
   // to its parent's observed value, in standard errors of that center.
   squared_offsets(families: [List<Self>], strength: F64) -> List<F64>
 
-  // The one deviation that a whole tree's intervals go by, if they need one and its data shows one.
+  // The least deviation that a tree's intervals go by, if they need one and its data shows one.
   // `leaves` has each node's own data, and `all` has it pooled.
   deviation(leaves: [Self], all: Self) -> Deviation?
+
+  // How much these observations vary, if intervals need that and there are enough of them to say.
+  spread(self) -> F64?
+    claim if @count() < 2 { result is none }
 
   // The interval around an estimate that came from this kind of data.
   interval(estimate: Value, worth: Worth, deviation: Deviation?, z: Quantile) -> Interval

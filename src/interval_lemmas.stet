@@ -1,4 +1,4 @@
-// Why rounding never gives a smaller worth a narrower interval.
+// Why rounding never gives a smaller worth, or a larger deviation, a narrower interval.
 
 part of interval
 
@@ -70,5 +70,26 @@ pub proof fn less_worth_never_narrows_an_average(
     prove 0.0 < less.sqrt() <= more.sqrt()
     prove 0.0 <= known / more.sqrt() <= known / less.sqrt()
     prove 0.0 <= z * (known / more.sqrt()) <= z * (known / less.sqrt())
+  }
+}
+
+pub proof fn more_deviation_never_narrows(
+  average: Value,
+  worth: Worth,
+  less: Deviation,
+  more: Deviation?,
+  z: Quantile,
+) {
+  require less <= (more else F64.infinity())
+
+  claim normal_interval(average, worth, more, z).covers(normal_interval(average, worth, less, z))
+
+  if worth > 0.0 {
+    prove 0.0 < worth.sqrt()
+    prove 0.0 <= z * (less / worth.sqrt())
+    if more is some(known) {
+      prove 0.0 <= less / worth.sqrt() <= known / worth.sqrt()
+      prove 0.0 <= z * (less / worth.sqrt()) <= z * (known / worth.sqrt())
+    }
   }
 }

@@ -157,6 +157,8 @@ pub Measurements is Evidence {
     pooled_deviation(leaves) else pooled_deviation([all])
   }
 
+  fn spread(self) -> F64? { @standard_deviation() }
+
   fn interval(estimate: Value, worth: Worth, deviation: Deviation?, z: Quantile) -> Interval {
     normal_interval(estimate, worth, deviation, z)
   }

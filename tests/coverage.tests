@@ -78,11 +78,11 @@ test "where rare rates differ widely, nearly every miss is a low end that's too 
 
 test "intervals for averages hold the truth as often as README.md says" {
   set_time_limit(120s)
-  expect for_averages(4, 300, 40.0) == "95% 95% 95% 95% 0.0728"
-  expect for_averages(200, 6, 40.0) == "91% 94% 95% 95% 0.0969"
-  expect for_averages(600, 2, 40.0) == "93% 93% 94% 95% 0.1020"
-  expect for_averages(1, 3, 40.0) == "92% 89% 92% 93% 0.1849"
-  expect for_averages(1, 3, 3.0) == "75% 89% 94% 93% 0.7661"
+  expect for_averages(4, 300, 40.0) == "96% 95% 95% 95% 0.0728"
+  expect for_averages(200, 6, 40.0) == "93% 94% 95% 95% 0.0969"
+  expect for_averages(600, 2, 40.0) == "95% 94% 95% 96% 0.1020"
+  expect for_averages(1, 3, 40.0) == "93% 90% 92% 93% 0.1849"
+  expect for_averages(1, 3, 3.0) == "78% 90% 94% 94% 0.7661"
 }
 
 test "among many verdicts, some are wrong by chance" {

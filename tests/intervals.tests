@@ -67,16 +67,20 @@ fn deviation<E: Evidence>(node: Estimate<E>) -> F64 {
   (node.interval().high - node.value()) * node.worth().sqrt() / 1.959_963_984_540_054
 }
 
-test "averages share one deviation, whether they came as values or as a summary" {
+test "averages have the same deviations, whether they came as values or as a summary" {
   estimates = each(delivery_times(), summarized_delivery_times()).estimate([:fixed(2.0)])
-  expect deviation(estimates.root()).is_near(9.6.sqrt(), 1e-12)
+  for at, variance in [384.0 / 7.0, 10.0, 9.6, 384.0 / 7.0] {
+    expect deviation(estimates.all()[at]).is_near(variance.sqrt(), 1e-12)
+  }
+
   expect estimates.all().map(node => shown(node.interval(), 4))
-    == ["30.8530 to 35.1470", "29.9099 to 34.6615", "34.2795 to 40.7205", "24.8797 to 32.4537"]
+    == ["27.8676 to 38.1324", "29.8609 to 34.7105", "34.2795 to 40.7205", "19.6140 to 37.7194"]
 }
 
-test "it comes from the leaves that have data, at any level" {
+test "the whole tree's comes from the leaves that have data, at any level" {
   tree = averages_of([("a/x", [1.0, 3.0]), ("a/y", [50.0]), ("a/z", []), ("b", [0.0, 4.0, 8.0])])
-  expect deviation(tree.estimate().root()).is_near(((2.0 + 2.0 * 16.0) / 3.0).sqrt(), 1e-12)
+  expect deviation(node_at(tree.estimate(), "a/x"))
+    .is_near(((2.0 + 2.0 * 16.0) / 3.0).sqrt(), 1e-12)
 }
 
 test "the root may be the only leaf" {

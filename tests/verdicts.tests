@@ -31,7 +31,7 @@ test "averages get verdicts too, whether they came as values or as a summary" {
   estimates = each(delivery_times(), summarized_delivery_times()).estimate([:fixed(2.0)])
   expect verdicts(estimates, 29.0) == [:above, :too_little_data, :too_little_data]
   expect estimates.all().map(node => node.verdict(29.0, least_count: 0))
-    == [:above, :above, :above, :unclear]
+    == [:unclear, :above, :above, :unclear]
 }
 
 test "an interval with no ends is unclear, whatever the target" {
