@@ -11,7 +11,6 @@ pub proof fn less_worth_never_narrows_a_rate(rate: Rate, less: Worth, more: Wort
   }
 
   if less > 0.0 and noise_of(less, z) returns louder and noise_of(more, z) returns quieter {
-    prove quieter <= louder
     spread_grows(rate, quieter, louder)
     ends_move_out(rate, spread_of(rate, quieter), spread_of(rate, louder))
   }
