@@ -102,7 +102,7 @@ Large siblings that agree can make a strong pull fit best, while a weak one fits
 near it. The weak one is then used, unless it only fits because of nodes with under 5 observations.
 But **one small node may still be pulled in by many large siblings that agree.** That shop keeps
 over 12% beside four with 5% in a million trials each. Beside five it gets 5%, and is called below
-6%.
+6%. The less plainly a node differs, the fewer it takes: two are enough for one with 13 in 100.
 
 Siblings are pulled toward their parent, whose value one huge sibling can set. So **where a family's
 center is more than three standard errors from its parent's observed value, the level's strength is

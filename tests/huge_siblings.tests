@@ -129,6 +129,7 @@ test "a shop stands out from two huge siblings with a tiny one beside it too" {
 test "one small shop may still be pulled in by many large siblings that agree" {
   expect node_at(beside([1_000_000; 4], 19, 100), "shop").value() > 0.12
   expect node_at(beside([1_000_000; 5], 19, 100), "shop").verdict(0.06) == :below
+  expect node_at(beside([1_000_000; 2], 13, 100), "shop").verdict(0.06) == :below
 }
 
 test "but not by one, even if it's tiny" {
