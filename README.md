@@ -90,11 +90,11 @@ The root's estimate is its observed value. Any other node with `n` observations 
 So a level's strength is the number of observations that a parent's estimate is worth. At 0 there's
 no pull, and at infinity each node gets its parent's estimate.
 
-An estimated strength is the one that best explains how much the level's siblings differ, by a
-beta-binomial likelihood for rates and a normal one (REML) for averages. With little data, it leans
-toward a stronger pull. **It's infinite if siblings differ by no more than chance would explain,**
-or if nothing can tell, as when each has one observation. They then tie, so supply a strength if you
-need them apart.
+An estimated strength starts as the one that best explains how much the level's siblings differ, by
+a beta-binomial likelihood for rates and a normal one (REML) for averages. With little data, it
+leans toward a stronger pull. **It's infinite if siblings differ by no more than chance would
+explain,** or if nothing can tell, as when each has one observation. They then tie, so supply a
+strength if you need them apart.
 
 **A node that plainly differs keeps its own data beside a huge sibling,** however large that one
 gets. Beside web at 5%, in ten thousand trials or a billion, a shop with 19 in 100 gets 15.4%.

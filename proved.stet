@@ -188,7 +188,12 @@ pub proof fn no_average_is_surer_than_its_tree(
 
 // A node with at least two values goes by the larger of their deviation and the whole tree's, and
 // any other goes by its parent's.
-pub proof fn each_average_has_its_deviation(node: Estimate<Measurements>) {
+pub proof fn each_average_has_its_deviation(node: Estimate<Measurements>, confidence: Confidence) {
+  claim if normal_quantile(confidence) returns z and node.interval(confidence) returns ends {
+    identical(ends, normal_interval(node.value(), node.worth(), node.deviation(), z))
+      and (node.deviation() is none) == (node.least_deviation() is none)
+  }
+
   claim if node.evidence().standard_deviation() is some(own)
       and node.least_deviation() is some(least)
       and node.deviation() is some(used) {
