@@ -2,7 +2,7 @@
 // estimated strength there is at least 1.
 
 import steady { Estimates, Measurements, Tree }
-import ./samples { Name }
+import ./samples { Name, averages_of, node_at }
 
 fn expect_values(estimates: Estimates<Measurements>, level: Int, expected: [F64]) {
   nodes = estimates.all().filter(node => node.level() == level)
@@ -61,6 +61,15 @@ test "values that differ a little keep their weak strength" {
   estimates = tree.estimate()
   expect estimates.strengths[0].is_near(0.000_075, 0.000_000_5)
   expect (try estimates.get(["a"])).value().is_near(10.0005, 0.000_05)
+}
+
+test "one rating that differs slightly takes away the pull, but leaves a wide interval" {
+  estimates =
+    averages_of([("a", [5.0]), ("b", [4.0, 4.0]), ("c", [3.0, 3.0, 3.01]), ("d", [1.0])]).estimate()
+  single = node_at(estimates, "a")
+  expect estimates.strengths[0] < 0.0001 and single.value().to_fixed(2) == "5.00"
+  expect single.interval().low.to_fixed(3) == "2.544"
+  expect single.interval().high.to_fixed(3) == "7.456"
 }
 
 test "one node with values that differ is enough to keep it, even if it's an only child" {

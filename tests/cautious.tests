@@ -1,7 +1,9 @@
 // Ranking a level by its intervals.
 
 import steady { Estimate, Evidence, Order }
-import ./samples { rates_of, ratings_all_of_four, shops_in_two_regions, shops_large_and_small }
+import ./samples {
+  node_at, rates_of, ratings_all_of_four, shops_in_two_regions, shops_large_and_small,
+}
 
 fn names<E: Evidence>(nodes: [Estimate<E>]) -> Text { nodes.map(node => node.name()).join(" ") }
 
@@ -10,6 +12,16 @@ test "a shop with few sales gives way to one that's surely high, or surely low" 
   expect names(estimates.ranked(1, :highest_first)) == "five b a clean"
   expect names(estimates.ranked_cautiously(1, :highest_first)) == "b five a clean"
   expect names(estimates.ranked_cautiously(1, :lowest_first)) == "a b clean five"
+}
+
+test "a shop with 2 returns in 5 sales can still be first in a cautious ranking" {
+  estimates = rates_of([("a", 50, 1000), ("b", 50, 1000), ("five", 2, 5)]).estimate([:fixed(10.0)])
+  five = node_at(estimates, "five")
+  expect five.value().to_fixed(3) == "0.167"
+  expect five.interval().low.to_fixed(3) == "0.053" and five.interval().high.to_fixed(3) == "0.417"
+  expect node_at(estimates, each("a", "b")).interval().low.to_fixed(3) == "0.038"
+  expect names(estimates.ranked(1, :highest_first)) == "five a b"
+  expect names(estimates.ranked_cautiously(1, :highest_first)) == "five a b"
 }
 
 test "a lower confidence is less cautious" {

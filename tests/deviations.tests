@@ -39,6 +39,27 @@ test "one leaf with two values doesn't set the deviation for those with one" {
   expect tree.estimate().root().interval() == estimates.root().interval()
 }
 
+test "a node with under two values has the deviation of its nearest ancestor with more" {
+  estimates = averages_of([
+    ("North/a", [10.0, 12.0, 14.0]),
+    ("North/b", [30.0, 32.0, 34.0]),
+    ("South/c", [20.0]),
+    ("North/new", []),
+    ("South/new", []),
+  ]).estimate([:fixed(2.0); 2])
+
+  (name, used, ends) = each(
+    ("North/a", "2.000", "14.127 to 17.816"),
+    ("North/new", "11.100", "4.608 to 39.250"),
+    ("South/c", "10.161", "6.544 to 34.979"),
+    ("South/new", "10.161", "2.284 to 40.002"),
+  )
+
+  node = node_at(estimates, name)
+  deviation = (node.interval().high - node.value()) * node.worth().sqrt() / 1.959_963_984_540_054
+  expect deviation.to_fixed(3) == used and shown(node) == ends
+}
+
 test "where no two values differ, a node's own deviation of 0 gives no interval ends" {
   tree = averages_of([("a", [3.0, 3.0]), ("b", [3.0]), ("new", [])])
   for node in tree.estimate([:fixed(2.0)]).all() {

@@ -15,10 +15,13 @@ test "a hundred small shops stay near their own rate" {
   for shop in 0..100 { tree.add(["{shop}"], Counts(1, 20)) }
 
   estimates = tree.estimate()
+  expect estimates.strengths[0].to_fixed(2) == "2.81"
   expect 0.299 <= node_at(estimates, "web").value() <= 0.3
   for at in 0..100 {
     shop = node_at(estimates, "{at}")
-    expect shop.value() < 0.12 and holds(shop, 0.05) and shop.verdict(0.1) != :above
+    expect shop.value().to_fixed(4) == "0.0799"
+      and holds(shop, 0.05)
+      and shop.verdict(0.1) != :above
   }
 }
 
@@ -35,8 +38,10 @@ test "small shops stay near their own average" {
     tree.add(["{shop}"], Measurements.from_summary(5, 30.0, 5.0))
   }
 
-  for shop in tree.estimate().root().children()[1..] {
-    expect shop.value() < 32.0 and holds(shop, 30.0)
+  estimates = tree.estimate()
+  expect estimates.strengths[0].to_fixed(3) == "0.262"
+  for shop in estimates.root().children()[1..] {
+    expect shop.value().to_fixed(3) == "30.495" and holds(shop, 30.0)
   }
 }
 

@@ -31,6 +31,13 @@ test "a shop with a high rate stays high beside huge siblings" {
   expect_first(estimates, "shop")
 }
 
+test "a second huge sibling that agrees pulls a shop only a little harder" {
+  (count, strength, rate) = each((1, "34.8", "0.1539"), (2, "46.1", "0.1458"))
+  estimates = beside(List.filled(count, 1_000_000), 19, 100)
+  expect estimates.strengths[0].to_fixed(1) == strength
+  expect node_at(estimates, "shop").value().to_fixed(4) == rate
+}
+
 test "and one with a low rate stays low" {
   estimates = beside(siblings[each(0..siblings.size)], 0, 200)
   shop = node_at(estimates, "shop")

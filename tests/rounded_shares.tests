@@ -69,6 +69,13 @@ test "three thirds still sum to one" {
   expect fractions(estimates, "North/x", 2) == [0.33, 0.34, 0.33]
 }
 
+test "the largest share can round to 0, if it's the node's own" {
+  estimates = rates_of([("N/x", 1, 49), ("S/y", 1, 49)]).estimate([:fixed(49.0), :fixed(51.0)])
+  expect fractions(estimates, "N/x", 15) == [0.49, 0.255, 0.255]
+  expect fractions(estimates, "N/x", 2) == [0.49, 0.25, 0.26]
+  expect fractions(estimates, "N/x", 0) == [0, 1, 0]
+}
+
 test "a shop never shows more of its own than one with more sales" {
   tree = rates_of([("North/x", 1, 1001), ("South/y", 1, 1002), ("South/z", 1, 100_000)])
   estimates = tree.estimate([:fixed(1001.0), :fixed(2000.0)])

@@ -1,6 +1,6 @@
 // Estimated strengths, tried on made-up data whose true rates and averages are known.
 
-import steady { Counts, Measurements, Pull, Tree }
+import steady { Counts, Measurements, Order, Pull, Tree }
 import ./samples { shops }
 import ./simulated { drawn_averages, drawn_rates, median, squared_error }
 
@@ -135,6 +135,21 @@ test "one wild measurement in a tiny shop takes away nearly all of its level's p
   estimates = tree.estimate()
   expect estimates.strengths[0].is_near(strength, 0.05 * strength)
   expect estimates.ranked(1, :highest_first, least_count: 0)[0].name() == worst
+}
+
+test "one wild measurement in a large shop makes the pull infinite, so its whole level ties" {
+  var tree = Tree<Measurements>.new()
+  for shop in 0..10 {
+    tree.add(["s{shop}"], Measurements.from_summary(1000, 26.0 + F64(shop), 5.0))
+  }
+
+  expect tree.estimate().strengths[0].to_fixed(2) == "3.35"
+
+  tree.add(["s0"], Measurements([99_999.0]))
+  estimates = tree.estimate()
+  expect estimates.strengths == [F64.infinity()]
+  expect estimates.root().children().all(shop => shop.value().to_fixed(3) == "40.496")
+  expect estimates.ranked(1, each(Order.all))[0].name() == "s0"
 }
 
 test "a few ratings that never vary within a shop get a strength of 1" {
