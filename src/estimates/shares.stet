@@ -10,14 +10,8 @@ pub data Share<E: Evidence> { source: Estimate<E>, fraction: Fraction }
 // places, so an ancestor's is sometimes rounded away from its nearest value.
 pub fn Estimate.shares(self, places: Places = all_places) -> List<Share<E>> {
   claim terminates
-  claim result.sum(share => share.fraction) == 1
-  claim every share in result { share.fraction >= 0 }
-  claim result.size == @level() + 1 and @are_sources_of(result)
+  claim @is_split_into(result)
   claim if places == 15 { are_weighted(result[..@level()]) }
-  claim every share in result {
-    if share.source.evidence().count() == 0 { share.fraction == 0 }
-  }
-
   claim every at, exact in @exact_shares() {
     is_rounding_of(result[at].fraction, exact.fraction, last_place(places))
   }
@@ -38,13 +32,8 @@ pub fn Estimate.shares(self, places: Places = all_places) -> List<Share<E>> {
 
 fn Estimate.exact_shares(self) -> List<Share<E>> {
   claim terminates
-  claim result.sum(share => share.fraction) == 1
-  claim every share in result { share.fraction >= 0 }
-  claim result.size == @level() + 1 and @are_sources_of(result)
+  claim @is_split_into(result)
   claim are_weighted(result[..@level()])
-  claim every share in result {
-    if share.source.evidence().count() == 0 { share.fraction == 0 }
-  }
 
   var shares = List<Share<E>>(), source = self, rest: Fraction = 1
   while source.parent() is some(parent) {
@@ -65,6 +54,17 @@ fn Estimate.exact_shares(self) -> List<Share<E>> {
 }
 
 // The claims above are written in terms of these definitions, which are never compiled.
+
+// What holds of a node's shares, at any number of places.
+spec fn Estimate.is_split_into(self, shares: [Share<E>]) -> Bool {
+  shares.size == @level() + 1
+    and @are_sources_of(shares)
+    and shares.sum(share => share.fraction) == 1
+    and every share in shares { share.fraction >= 0 }
+    and every share in shares {
+      if share.source.evidence().count() == 0 { share.fraction == 0 }
+    }
+}
 
 // Whether the shares' sources are this node, and then its ancestors in order.
 spec fn Estimate.are_sources_of(self, shares: [Share<E>]) -> Bool {
