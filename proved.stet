@@ -7,7 +7,8 @@ import ./steady {
 }
 import ./src/blending { is_blend_of, is_modest, is_weight_of, own_weight }
 import ./src/confidence { normal_quantile }
-import ./src/interval { Deviation, normal_interval }
+import ./src/deviation { Deviation }
+import ./src/interval { normal_interval }
 
 pub proof fn rates_keep_the_rules(node: Estimate<Counts>) {
   claim lies_between(node)
@@ -238,7 +239,7 @@ pub fn one_measurement_is_pulled(tree: Tree<Measurements>, level: Int) -> ProofO
   nodes = estimates.all()
   strength = estimates.strengths.get(level - 1) else return proof_only(true)
   spec agrees = every node in nodes {
-    if node.level() == level { has_no_spread(node.evidence()) }
+    if node.level() == level { has_equal_values(node.evidence()) }
   }
 
   prove if agrees {
@@ -289,7 +290,7 @@ spec fn are_close<E: Evidence>(rounded: [Share<E>], exact: [Share<E>], places: I
   }
 }
 
-spec fn has_no_spread(values: Measurements) -> Bool {
+spec fn has_equal_values(values: Measurements) -> Bool {
   (values.standard_deviation() else 0.0) == 0.0
 }
 

@@ -3,8 +3,9 @@
 import math
 import ./beta_binomial { Beta, Outcomes }
 import ./confidence { Quantile }
+import ./deviation { Deviation }
 import ./evidence { Count, Evidence, Value }
-import ./interval { Deviation, Interval, wilson_interval }
+import ./interval { Interval, wilson_interval }
 import ./worth { Worth }
 
 // How often something happened, out of the times that it could have, such as returns out of sales.
@@ -67,9 +68,9 @@ pub Counts is Evidence {
   }
 
   // How much trials vary follows from their rate.
-  fn deviation(_leaves: [Counts], _all: Counts) -> Deviation? { none }
+  fn least_deviation(_leaves: [Counts], _all: Counts) -> Deviation? { none }
 
-  fn spread(self) -> F64? { none }
+  fn standard_deviation(self) -> F64? { none }
 
   fn interval(estimate: Value, worth: Worth, _deviation: Deviation?, z: Quantile) -> Interval {
     wilson_interval(estimate, worth, z)

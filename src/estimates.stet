@@ -4,9 +4,10 @@ part estimates/nodes, estimates/rankings, estimates/intervals, estimates/shares
 
 import ./blending { Fraction, Strength, blend, is_blend_of, is_part_of, own_weight, part_of }
 import ./confidence { Confidence, Quantile, normal_quantile }
+import ./deviation { Deviation, deviation_of, is_deviation_of }
 import ./evidence { Count, Evidence, Value }
 import ./hierarchy { Hierarchy, Id, is_rising, root }
-import ./interval { Deviation, Interval }
+import ./interval { Interval }
 import ./rounding {
   Places, all_places, are_nearest_if_possible, is_rounding_of, last_place, nearest_units,
   round_shares,
@@ -20,8 +21,7 @@ pub type Estimates<E: Evidence> {
   pooled: List<E>,
   values: List<Value>,
   worths: List<Worth>,
-  // A node with too little data to have a spread has its parent's.
-  spreads: List<F64>,
+  deviations: List<Deviation?>,
   least_deviation: Deviation?,
   // The strength that was used at each level, starting with the root's children.
   pub readonly strengths: List<Strength>,
@@ -37,9 +37,10 @@ pub type Estimates<E: Evidence> {
     if @pooled[id].count() == 0 { @worths[id] <= @worths[@hierarchy.nodes[id].parent] }
   }
 
-  claim @spreads.size == @values.size and identical(@spreads[root], @pooled[root].spread() else 0.0)
-  claim every id in 1..@spreads.size {
-    identical(@spreads[id], @pooled[id].spread() else @spreads[@hierarchy.nodes[id].parent])
+  claim @deviations.size == @values.size
+  claim every id, deviation in @deviations {
+    parent = if id == root { @least_deviation } else { @deviations[@hierarchy.nodes[id].parent] }
+    is_deviation_of(deviation, @pooled[id].standard_deviation(), @least_deviation, parent)
   }
 
   claim @strengths.size == @hierarchy.depth
@@ -68,17 +69,24 @@ internal fn Estimates.new(
 
   var values: List<Value> = [pooled[root].observed() else panic("the root has data")]
   var worths: List<Worth> = [F64(pooled[root].count())]
-  var spreads: List<F64> = [pooled[root].spread() else 0.0]
+
+  // The root has no parent, so the least deviation stands in for that one's.
+  var deviations: List<Deviation?> = [
+    deviation_of(pooled[root].standard_deviation(), least_deviation, least_deviation),
+  ]
+
   for id in 1..pooled.size {
     invariant values.size == id and pooled[root].observed() == values[root]
 
     node = hierarchy.nodes[id]
     values.push(pulled_toward(values[node.parent], pooled[id], strengths[node.level - 1]))
     worths.push(worth_of(pooled[id].count(), capped_strengths[node.level - 1], worths[node.parent]))
-    spreads.push(pooled[id].spread() else spreads[node.parent])
+    deviations.push(
+      deviation_of(pooled[id].standard_deviation(), least_deviation, deviations[node.parent])
+    )
   }
 
-  Estimates { hierarchy, pooled, values, worths, spreads, least_deviation, strengths }
+  Estimates { hierarchy, pooled, values, worths, deviations, least_deviation, strengths }
 }
 
 fn pulled_toward<E: Evidence>(parent: Value, evidence: E, strength: Strength) -> Value {

@@ -1,7 +1,8 @@
 // What the package needs to know about a kind of data, to estimate from it.
 
 import ./confidence { Quantile }
-import ./interval { Deviation, Interval }
+import ./deviation { Deviation }
+import ./interval { Interval }
 import ./worth { Worth }
 
 pub type Count = Int where it >= 0
@@ -49,10 +50,10 @@ pub trait Evidence: Plain + Copy {
 
   // The least deviation that a tree's intervals go by, if they need one and its data shows one.
   // `leaves` has each node's own data, and `all` has it pooled.
-  deviation(leaves: [Self], all: Self) -> Deviation?
+  least_deviation(leaves: [Self], all: Self) -> Deviation?
 
   // How much these observations vary, if intervals need that and there are enough of them to say.
-  spread(self) -> F64?
+  standard_deviation(self) -> F64?
     claim if @count() < 2 { result is none }
 
   // The interval around an estimate that came from this kind of data.

@@ -6,6 +6,7 @@
 part interval_lemmas
 
 import ./confidence { Quantile }
+import ./deviation { Deviation }
 import ./evidence { Value }
 import ./worth { Worth }
 
@@ -20,35 +21,33 @@ pub fn wilson_interval(rate: Rate, worth: Worth, z: Quantile) -> Interval {
   if worth == 0.0 { return Interval { low: 0.0, high: 1.0 } }
 
   // The ends are the two solutions of (end - rate)² = 2 * noise * end * (1 - end).
-  spread = spread_of(rate, noise_of(worth, z))
-  Interval { low: low_end(rate, spread), high: high_end(rate, spread) }
+  leeway = leeway_of(rate, noise_of(worth, z))
+  Interval { low: low_end(rate, leeway), high: high_end(rate, leeway) }
 }
 
 type Positive = F64 where it > 0.0
 
 fn noise_of(worth: Worth, z: Quantile) -> Positive { 0.5 * z * z / worth }
 
-fn spread_of(rate: Rate, noise: Positive) -> Positive {
+// The more leeway there is, the further both ends are from the rate.
+fn leeway_of(rate: Rate, noise: Positive) -> Positive {
   noise + (noise * (noise + 2.0 * rate * (1.0 - rate))).sqrt()
 }
 
-fn low_end(rate: Rate, spread: Positive) -> F64 {
+fn low_end(rate: Rate, leeway: Positive) -> F64 {
   claim 0.0 <= result <= rate
 
-  if rate == 0.0 { 0.0 } else { rate / (1.0 + spread / rate) }
+  if rate == 0.0 { 0.0 } else { rate / (1.0 + leeway / rate) }
 }
 
 // `rate + rest` always rounds to exactly 1, so this never passes it. The prover can't follow that
 // rounding, so the result's range is checked.
-fn high_end(rate: Rate, spread: Positive) -> Rate {
+fn high_end(rate: Rate, leeway: Positive) -> Rate {
   claim result >= rate
 
   rest = 1.0 - rate
-  rate + rest / (1.0 + rest / spread)
+  rate + rest / (1.0 + rest / leeway)
 }
-
-// How much single values vary.
-pub type Deviation = F64 where 0.0 < it <= F64.max_value()
 
 // The interval for an average of `worth` values. If nothing shows how much they vary, it has no
 // ends.

@@ -11,16 +11,16 @@ pub proof fn less_worth_never_narrows_a_rate(rate: Rate, less: Worth, more: Wort
   }
 
   if less > 0.0 and noise_of(less, z) returns louder and noise_of(more, z) returns quieter {
-    spread_grows(rate, quieter, louder)
-    ends_move_out(rate, spread_of(rate, quieter), spread_of(rate, louder))
+    leeway_grows(rate, quieter, louder)
+    ends_move_out(rate, leeway_of(rate, quieter), leeway_of(rate, louder))
   }
 }
 
-proof fn spread_grows(rate: Rate, less: Positive, more: Positive) {
+proof fn leeway_grows(rate: Rate, less: Positive, more: Positive) {
   require less <= more
 
-  claim spread_of(rate, less) returns _ and spread_of(rate, more) returns _
-  claim spread_of(rate, less) <= spread_of(rate, more)
+  claim leeway_of(rate, less) returns _ and leeway_of(rate, more) returns _
+  claim leeway_of(rate, less) <= leeway_of(rate, more)
 
   variance = 2.0 * rate * (1.0 - rate)
   prove 0.0 <= variance <= 2.0

@@ -2,8 +2,9 @@
 
 import math
 import ./confidence { Quantile }
+import ./deviation { Deviation }
 import ./evidence { Count, Evidence, Value }
-import ./interval { Deviation, Interval, normal_interval }
+import ./interval { Interval, normal_interval }
 import ./wide_sum { WideSum }
 import ./worth { Worth }
 
@@ -14,8 +15,8 @@ pub type Measurements {
   // A merged mean comes from this. Moving the mean a step for each value would lose the steps that
   // are smaller than its rounding.
   sum: WideSum,
-  // The sum of squared distances from the mean. A plain sum of squares would lose the spread of
-  // values that are far from zero.
+  // The sum of squared distances from the mean. A plain sum of squares would lose the differences
+  // between values that are far from zero.
   squares: F64,
 }
 
@@ -61,7 +62,7 @@ pub fn Measurements.from_summary(count: Int, mean: F64, standard_deviation: F64)
 
   if count < 0 { fail :count(count) }
 
-  // Fewer than two values have no deviation, and no values have no mean, so those may be NaN.
+  // A standard deviation needs two values, and a mean needs one, so with fewer they may be NaN.
   if count == 0 { return Measurements.empty() }
   value = Value.of(mean) else fail :value(mean)
   sum = WideSum(count, value)
@@ -153,11 +154,12 @@ pub Measurements is Evidence {
     offsets.map(offset => if squares == 0.0 { 0.0 } else { offset / squares * freedom })
   }
 
-  fn deviation(leaves: [Measurements], all: Measurements) -> Deviation? {
+  fn least_deviation(leaves: [Measurements], all: Measurements) -> Deviation? {
     pooled_deviation(leaves) else pooled_deviation([all])
   }
 
-  fn spread(self) -> F64? { @standard_deviation() }
+  // This calls the method above, which callers can use without importing Evidence.
+  fn standard_deviation(self) -> F64? { @standard_deviation() }
 
   fn interval(estimate: Value, worth: Worth, deviation: Deviation?, z: Quantile) -> Interval {
     normal_interval(estimate, worth, deviation, z)

@@ -5,11 +5,11 @@ test "a summary has the values' mean and standard deviation" {
   expect Measurements([]).observed() is none and Measurements([5.0]).standard_deviation() is none
 }
 
-test "the spread of values that are far from zero isn't lost" {
+test "the standard deviation of values that are far from zero isn't lost" {
   expect Measurements([1e15 + 2.0, 1e15 + 4.0, 1e15 + 6.0]).standard_deviation() == 2.0
 }
 
-test "equal values have exactly that mean, and no spread" {
+test "equal values have exactly that mean, and a standard deviation of 0" {
   summary = Measurements([0.1; 1000])
   expect summary.observed() == 0.1 and summary.standard_deviation() == 0.0
 }

@@ -143,8 +143,8 @@ pub fn Tree.estimate(self, pulls: [Pull] = []) -> Estimates<E> fails EstimateErr
     capped_strengths.push(min(strength, cap))
   }
 
-  deviation = E.deviation(@added, pooled[root])
-  Estimates.new(@hierarchy, pooled, strengths, capped_strengths, deviation)
+  least_deviation = E.least_deviation(@added, pooled[root])
+  Estimates.new(@hierarchy, pooled, strengths, capped_strengths, least_deviation)
 }
 
 // For each level below the root, returns the evidence of the nodes that have any, grouped by

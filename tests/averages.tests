@@ -60,14 +60,17 @@ fn expect_summary(found: Measurements, batches: [Batch], offset: F64) {
   expect found.observed() is some(pooled)
     and pooled.is_near(mean, 1e-15 * mean.abs() + 1e-25 * size)
 
-  // A spread can't be known more finely than the values themselves are.
+  // A standard deviation can't be known more finely than the values themselves are.
   if found.standard_deviation() is some(pooled) {
     deviation = (squares / (count - 1.0)).sqrt()
     expect pooled.is_near(deviation, 1e-12 * deviation + 1e-15 * size)
   }
 }
 
-test "every pooled average and spread agrees with exact sums" (first: Batch, rest: List<Batch>) {
+test "every pooled average and standard deviation agrees with exact sums" (
+  first: Batch,
+  rest: List<Batch>,
+) {
   offset = each(0.0, 1e12, -3e14)
   batches = [first] + rest
   var tree = Tree<Measurements>.new()

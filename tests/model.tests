@@ -127,8 +127,8 @@ fn Model.variance(self, path: [Text]) -> F64 {
   if n < 2 { 0.0 } else { F64(n * squares - @sum(path).pow(2)) / F64(n * (n - 1)) }
 }
 
-// The whole tree's deviation, or 0 if no two values differ.
-fn Model.tree_deviation(self) -> F64 {
+// The least deviation, which is the whole tree's, or 0 if no two values differ.
+fn Model.least_deviation(self) -> F64 {
   var total = 0.0, weights = 0.0
   for path in @paths() {
     if @children(path).is_empty() and @count(path) > 0 {
@@ -142,7 +142,7 @@ fn Model.tree_deviation(self) -> F64 {
 
 // The deviation in a node's interval.
 pub fn Model.deviation(self, path: [Text]) -> F64 {
-  if @count(path) >= 2 { return max(@variance(path).sqrt(), @tree_deviation()) }
+  if @count(path) >= 2 { return max(@variance(path).sqrt(), @least_deviation()) }
   if path.is_empty() { 0.0 } else { @deviation(parent_of(path)) }
 }
 

@@ -68,7 +68,7 @@ test "no family of rates that can't show a difference changes a strength" (
 
 // They do show how much values vary within a shop. Each value after a shop's first says as much
 // about that, whichever shop it's in.
-test "only children's measurements change a strength just by their spread" (
+test "only children's measurements change a strength just by how much they vary" (
   shops: [(u8, i8); 4],
   others: List<(Magnitude, i8)>,
 ) {

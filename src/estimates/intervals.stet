@@ -12,13 +12,7 @@ pub fn Estimate.interval(self, confidence: Confidence = default_confidence) -> I
 fn Estimate.interval_at(self, z: Quantile) -> Interval {
   claim result.low <= @value() <= result.high
 
-  E.interval(@value(), @worth(), @own_or_least_deviation(), z)
-}
-
-fn Estimate.own_or_least_deviation(self) -> Deviation? {
-  least = try @estimates.least_deviation
-  spread = @estimates.spreads[@id]
-  if spread > least { spread } else { least }
+  E.interval(@value(), @worth(), @estimates.deviations[@id], z)
 }
 
 pub type Target = F64 where not it.is_nan()
@@ -45,8 +39,8 @@ pub fn Estimate.verdict(
 
 // proved.stet states its rules in terms of these definitions, which are never compiled.
 
-// The deviation of the whole tree that the node is in.
+// The least deviation of the tree that the node is in.
 pub spec fn Estimate.least_deviation(self) -> F64? { @estimates.least_deviation }
 
 // The deviation that the node's interval goes by.
-pub spec fn Estimate.deviation(self) -> F64? { @own_or_least_deviation() }
+pub spec fn Estimate.deviation(self) -> F64? { @estimates.deviations[@id] }
