@@ -138,6 +138,8 @@ pub Measurements is Evidence {
     -0.5 * (freedom * log_of_growth(within, between) + log_determinant)
   }
 
+  // `squares` is `log_likelihood`'s `within + between`, and `freedom` is the same in both. But they
+  // are added up in another order there, so sharing them would change some strengths' last digits.
   fn squared_offsets(families: [List<Measurements>], strength: F64) -> List<F64> {
     var offsets = List<F64>(), squares = 0.0, freedom = 0.0
     for siblings in families {
