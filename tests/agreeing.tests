@@ -2,7 +2,8 @@
 // estimated strength there is at least 1.
 
 import steady { Estimates, Measurements, Tree }
-import ./samples { Name, averages_of, node_at }
+import ./helpers { node_at, shown }
+import ./samples { Name, averages_of }
 
 fn expect_values(estimates: Estimates<Measurements>, level: Int, expected: [F64]) {
   nodes = estimates.all().filter(node => node.level() == level)
@@ -68,8 +69,7 @@ test "one rating that differs slightly takes away the pull, but leaves a wide in
     averages_of([("a", [5.0]), ("b", [4.0, 4.0]), ("c", [3.0, 3.0, 3.01]), ("d", [1.0])]).estimate()
   single = node_at(estimates, "a")
   expect estimates.strengths[0] < 0.0001 and single.value().to_fixed(2) == "5.00"
-  expect single.interval().low.to_fixed(3) == "2.544"
-  expect single.interval().high.to_fixed(3) == "7.456"
+  expect shown(single.interval(), 3) == "2.544 to 7.456"
 }
 
 test "one node with values that differ is enough to keep it, even if it's an only child" {

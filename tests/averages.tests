@@ -2,6 +2,7 @@
 
 import math { ExactSum }
 import steady { Evidence, Measurements, Tree }
+import ./helpers { names }
 
 test "late values still count, if they're close together and far from zero" {
   var tree = Tree<Measurements>.new()
@@ -28,7 +29,7 @@ test "shops with the same ratings in another order tie, so the first that was ad
   tree.add(["third"], Measurements([1.0, 5.0, 2.0]))
   ranking =
     tree.estimate([:fixed(0.0)]).ranked(1, each(:highest_first, :lowest_first), least_count: 0)
-  expect ranking.map(shop => shop.name()) == ["first", "second", "third"]
+  expect names(ranking) == ["first", "second", "third"]
 }
 
 // Up to a trillion equal values, which are added as a summary, and then a few more one at a time.

@@ -1,12 +1,13 @@
 // How often 95% intervals hold the truth, on made-up data whose true rates and averages are known.
 
 import steady { Estimate, Evidence, Pull }
+import ./helpers { holds }
 import ./simulated { Chain, World, squared_error, world_of_averages, world_of_rates }
 
 data Tally { held: Int = 0, all: Int = 0 }
 
 fn Tally.add<E: Evidence>(edit self, node: Estimate<E>, truth: F64) {
-  if node.interval().low <= truth <= node.interval().high { @held += 1 }
+  if holds(node, truth) { @held += 1 }
   @all += 1
 }
 

@@ -2,13 +2,10 @@
 
 import math
 import random { Rng }
-import steady { Counts, Estimate, Evidence, Measurements, Tree }
-import ./samples { node_at, observed, rates_of, summaries_of }
+import steady { Counts, Evidence, Measurements, Tree }
+import ./helpers { holds, node_at, observed, path_of }
+import ./samples { rates_of, summaries_of }
 import ./simulated { draw_beta, draw_hits, draw_normal }
-
-fn holds<E: Evidence>(node: Estimate<E>, truth: F64) -> Bool {
-  node.interval().low <= truth <= node.interval().high
-}
 
 test "a hundred small shops stay near their own rate" {
   var tree = rates_of([("web", 30_000, 100_000), ("bad", 100, 1000), ("five", 0, 5)])
@@ -28,7 +25,7 @@ test "a hundred small shops stay near their own rate" {
 test "a shop with no returns may still rank above a worse one, unless web has its own branch" {
   (web, stores, level, first) = each(("web", "", 1, "five"), ("Online/web", "Stores/", 2, "bad"))
   var tree = rates_of([(web, 30_000, 100_000), ("{stores}bad", 100, 1000), ("{stores}five", 0, 5)])
-  for shop in 0..100 { tree.add("{stores}{shop}".split('/').list(), Counts(1, 20)) }
+  for shop in 0..100 { tree.add(path_of("{stores}{shop}"), Counts(1, 20)) }
   expect tree.estimate().ranked(level, :highest_first)[1].name() == first
 }
 
@@ -135,7 +132,7 @@ fn percent_held<E: Evidence, F>(
     for at, truth in truths { tree.add(["Stores", "{at}"], observe(edit rng, truth, size)) }
     for name in huge {
       truth = around(edit rng, 0.2, 40.0)
-      tree.add(name.split('/').list(), observe(edit rng, truth, 100_000))
+      tree.add(path_of(name), observe(edit rng, truth, 100_000))
     }
 
     estimates = tree.estimate()

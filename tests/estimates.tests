@@ -1,4 +1,5 @@
 import steady { Counts, Measurements, Pull, Tree }
+import ./helpers { names }
 import ./samples { Row, for_each_level, shops, tree_of }
 
 test "each level is pulled toward the estimates of the level above" {
@@ -39,7 +40,7 @@ test "a result leads to its data, its parent and its children" {
   expect whitby.evidence() == Counts(1, 2) and whitby.observed() == 0.5
 
   north = try whitby.parent()
-  expect north.children().map(shop => shop.name()) == ["Leeds", "Whitby"]
+  expect names(north.children()) == ["Leeds", "Whitby"]
   expect estimates.root().parent() is none and estimates.get(["Whitby"]) is none
   expect estimates.all().size == 9
 }

@@ -2,7 +2,8 @@
 
 import random
 import steady { Counts, Estimates, Evidence, Measurements, Tree }
-import ./samples { node_at, observed, rates_of, summaries_of }
+import ./helpers { node_at, observed, path_of }
+import ./samples { rates_of, summaries_of }
 
 fn expect_first<E: Evidence>(estimates: Estimates<E>, name: Str) {
   expect estimates.ranked(1, :highest_first)[0].name() == name
@@ -70,8 +71,8 @@ fn expect_order_kept<E: Evidence, F>(small: E, large: fn(Int) -> E fails F) {
     var settled: F64? = none
     for times in [1, 2, 3, 10, 1000, 1_000_000, 1_000_000_000_000] {
       var tree = Tree<E>.new()
-      tree.add("{above}small{below}".split('/').list(), small)
-      tree.add("{above}large{below}".split('/').list(), large(times))
+      tree.add(path_of("{above}small{below}"), small)
+      tree.add(path_of("{above}large{below}"), large(times))
       estimates = tree.estimate()
       (shop, web) = (node_at(estimates, "{above}small"), node_at(estimates, "{above}large"))
       part_kept = (shop.value() - web.value()) / (observed(shop) - observed(web))

@@ -1,9 +1,8 @@
 // A ranking leaves out the nodes that have too little data.
 
-import steady { Counts, Estimate, Evidence, Measurements, Order, Pull, Tree }
+import steady { Counts, Measurements, Order, Pull, Tree }
+import ./helpers { names }
 import ./samples { Name, for_each_level }
-
-fn names<E: Evidence>(nodes: [Estimate<E>]) -> List<Text> { nodes.map(node => Text(node.name())) }
 
 test "one return in two sales isn't ranked, even where its estimate is the highest" {
   var tree = Tree<Counts>.new()

@@ -1,19 +1,17 @@
-import steady { Counts, Estimates, Evidence, Measurements, Order, Tree }
+import steady { Counts, Measurements, Order, Tree }
+import ./helpers { names }
 import ./samples { shops }
-
-// Every node is ranked here, however little data it has.
-fn names<E: Evidence>(estimates: Estimates<E>, level: Int, order: Order) -> List<Str> {
-  estimates.ranked(level, order, least_count: 0).map(node => node.name())
-}
 
 test "a level is ranked by its estimates, and a tie goes to the node with more data" {
   estimates = shops().estimate([:fixed(24.0), :fixed(14.0)])
-  expect names(estimates, 1, :highest_first) == ["South", "West", "North"]
-  expect names(estimates, 2, :lowest_first) == ["Leeds", "Whitby", "Bath", "Rye", "Hove"]
-  expect names(estimates, 3, :lowest_first).is_empty()
+  expect names(estimates.ranked(1, :highest_first, least_count: 0)) == ["South", "West", "North"]
+  expect names(estimates.ranked(2, :lowest_first, least_count: 0))
+    == ["Leeds", "Whitby", "Bath", "Rye", "Hove"]
+  expect names(estimates.ranked(3, :lowest_first, least_count: 0)).is_empty()
 
   tied = shops().estimate([:fixed(F64.infinity()); 2])
-  expect names(tied, 2, each(Order.all)) == ["Hove", "Leeds", "Whitby", "Rye", "Bath"]
+  expect names(tied.ranked(2, each(Order.all), least_count: 0))
+    == ["Hove", "Leeds", "Whitby", "Rye", "Bath"]
 }
 
 test "averages are ranked across zero, and minus zero ties with zero" {
@@ -24,8 +22,10 @@ test "averages are ranked across zero, and minus zero ties with zero" {
   tree.add(["large"], Measurements([-zero; 2]))
   tree.add(["warm"], Measurements([2.0]))
   estimates = tree.estimate([:fixed(0.0)])
-  expect names(estimates, 1, :lowest_first) == ["cold", "large", "small", "warm"]
-  expect names(estimates, 1, :highest_first) == ["warm", "large", "small", "cold"]
+  expect names(estimates.ranked(1, :lowest_first, least_count: 0))
+    == ["cold", "large", "small", "warm"]
+  expect names(estimates.ranked(1, :highest_first, least_count: 0))
+    == ["warm", "large", "small", "cold"]
 }
 
 // A sort may treat a long list differently from the short ones that are generated.
@@ -33,8 +33,7 @@ test "many nodes that tie stay in the order that they were added" {
   var tree = Tree<Counts>.new()
   for shop in 0..300 { tree.add(["{shop}"], Counts(shop % 3, 10)) }
   expected = [2, 1, 0].flat_map(hits => List.filled_by(100, at => "{3 * at + hits}"))
-  expect tree.estimate([:fixed(5.0)]).ranked(1, :highest_first).map(it => Text(it.name()))
-    == expected
+  expect names(tree.estimate([:fixed(5.0)]).ranked(1, :highest_first)) == expected
 }
 
 // The rarer that returns are, the more one in two stands out, and the fewer shops there are, the
@@ -48,8 +47,8 @@ test "a shop with two sales and one return isn't the worst in the country" {
 
   tree.add(["tiny"], Counts(1, 2))
 
-  expect names(tree.estimate([:fixed(0.0)]), 1, :highest_first)[0] == "tiny"
-  expect names(tree.estimate(), 1, :highest_first)[0] == "shop 2"
+  expect names(tree.estimate([:fixed(0.0)]).ranked(1, :highest_first, least_count: 0))[0] == "tiny"
+  expect names(tree.estimate().ranked(1, :highest_first, least_count: 0))[0] == "shop 2"
 }
 
 test "nor is it when it's the only shop in its region" {
@@ -59,7 +58,7 @@ test "nor is it when it's the only shop in its region" {
   }
 
   tree.add(["islands", "tiny"], Counts(1, 2))
-  expect names(tree.estimate(), 2, :highest_first)[0] == "shop 11"
+  expect names(tree.estimate().ranked(2, :highest_first, least_count: 0))[0] == "shop 11"
 }
 
 test "README.md's first example prints what it says" {

@@ -3,7 +3,8 @@
 import sim
 import steady { Counts, Estimate, Estimates, Evidence, Fraction, Places, Share }
 import tasks
-import ./samples { delivery_times, node_at, rates_of, ratings_that_agree, shops_in_two_regions }
+import ./helpers { node_at }
+import ./samples { delivery_times, rates_of, ratings_that_agree, shops_in_two_regions }
 
 fn fractions<E: Evidence>(estimates: Estimates<E>, name: Str, places: Places) -> List<Fraction> {
   node_at(estimates, name).shares(places).map(share => share.fraction)

@@ -1,6 +1,7 @@
 // Trees that several test files use.
 
-import steady { Counts, Estimate, Estimates, Evidence, Measurements, Pull, Tree }
+import steady { Counts, Measurements, Pull, Tree }
+import ./helpers { path_of }
 
 // The whole country's rate is 1/4, the North's is 1/8 and the South's is 3/8.
 pub fn shops() -> Tree<Counts> {
@@ -16,14 +17,14 @@ pub fn shops() -> Tree<Counts> {
 // Has a leaf for each name, hits and trials. A slash in a name separates its levels.
 pub fn rates_of(leaves: [(Str, Int, Int)]) -> Tree<Counts> {
   var tree = Tree<Counts>.new()
-  for (name, hits, trials) in leaves { tree.add(name.split('/').list(), Counts(hits, trials)) }
+  for (name, hits, trials) in leaves { tree.add(path_of(name), Counts(hits, trials)) }
   tree
 }
 
 // The same for some values at each leaf.
 pub fn averages_of(leaves: [(Str, List<F64>)]) -> Tree<Measurements> {
   var tree = Tree<Measurements>.new()
-  for (name, values) in leaves { tree.add(name.split('/').list(), Measurements(values)) }
+  for (name, values) in leaves { tree.add(path_of(name), Measurements(values)) }
   tree
 }
 
@@ -31,20 +32,11 @@ pub fn averages_of(leaves: [(Str, List<F64>)]) -> Tree<Measurements> {
 pub fn summaries_of(leaves: [(Str, Int, F64, F64)]) -> Tree<Measurements> {
   var tree = Tree<Measurements>.new()
   for (name, count, mean, deviation) in leaves {
-    tree.add(name.split('/').list(), Measurements.from_summary(count, mean, deviation))
+    tree.add(path_of(name), Measurements.from_summary(count, mean, deviation))
   }
 
   tree
 }
-
-// Finds a node by such a name.
-pub fn node_at<E: Evidence>(estimates: Estimates<E>, name: Str) -> Estimate<E> {
-  from estimates
-
-  estimates.get(name.split('/').list()) else panic("there's no {name}")
-}
-
-pub fn observed<E: Evidence>(node: Estimate<E>) -> F64 { node.observed() else panic("it has data") }
 
 pub fn shops_with_little_data() -> Tree<Counts> {
   rates_of([("a", 50, 1000), ("tiny", 1, 2), ("zero", 0, 20), ("none", 0, 0)])

@@ -1,8 +1,9 @@
 // Whether a node is above or below a target.
 
 import steady { Confidence, Count, Estimates, Evidence, Pull, Target, Verdict }
+import ./helpers { node_at }
 import ./samples {
-  Row, delivery_times, for_each_level, node_at, ratings_all_of_four, shops_large_and_small,
+  Row, delivery_times, for_each_level, ratings_all_of_four, shops_large_and_small,
   shops_with_little_data, summarized_delivery_times, tree_of,
 }
 

@@ -1,9 +1,9 @@
 // How many observations each estimate is worth.
 
 import steady { Estimates, Evidence }
+import ./helpers { node_at }
 import ./samples {
-  node_at, rates_of, ratings_that_agree, shops_in_two_regions, shops_with_little_data,
-  shops_with_one_rate,
+  rates_of, ratings_that_agree, shops_in_two_regions, shops_with_little_data, shops_with_one_rate,
 }
 
 fn worth<E: Evidence>(estimates: Estimates<E>, name: Str) -> Text {
