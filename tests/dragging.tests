@@ -5,7 +5,7 @@ import random { Rng }
 import steady { Counts, Evidence, Measurements, Tree }
 import ./helpers { holds, node_at, observed, path_of }
 import ./samples { rates_of, summaries_of }
-import ./simulated { draw_beta, draw_hits, draw_normal }
+import ./simulated { draw_average, draw_beta, draw_hits, draw_normal, draw_rate }
 
 test "a hundred small shops stay near their own rate" {
   var tree = rates_of([("web", 30_000, 100_000), ("bad", 100, 1000), ("five", 0, 5)])
@@ -40,35 +40,6 @@ test "small shops stay near their own average" {
   for shop in estimates.root().children()[1..] {
     expect shop.value().to_fixed(3) == "30.495" and holds(shop, 30.0)
   }
-}
-
-test "beside a huge shop, small ones' intervals still hold their true rates" {
-  set_time_limit(120s)
-  var rng = random.new(1), held = 0
-  for _ in 0..1000 {
-    var tree = Tree<Counts>.new()
-    truths = List.filled_by(21, _ => draw_beta(edit rng, 0.2, 40.0))
-    for at, truth in truths {
-      tree.add(["{at}"], draw_hits(edit rng, truth, if at == 20 { 100_000 } else { 20 }))
-    }
-
-    for at, shop in tree.estimate().root().children()[..20] {
-      if holds(shop, truths[at]) { held += 1 }
-    }
-  }
-
-  expect F64(held) / 20_000.0 >= 0.85
-}
-
-// These take no longer for a huge node, whose errors are as good as normal.
-fn draw_rate(edit rng: Rng, rate: F64, trials: Int) -> Counts {
-  if trials < 1000 { return draw_hits(edit rng, rate, trials) }
-  hits = F64(trials) * rate + rng.normal() * (F64(trials) * rate * (1.0 - rate)).sqrt()
-  Counts(hits.round().to_int_clamped(0, trials), trials)
-}
-
-fn draw_average(edit rng: Rng, mean: F64, count: Int) -> Measurements {
-  Measurements.from_summary(count, draw_normal(edit rng, mean, F64(count)), 1.0)
 }
 
 // Draws many shops with one true value, beside one or two huge nodes with another. The shops are
@@ -117,19 +88,24 @@ test "drawn shops that are plainly far from a huge sibling stay near their own d
 }
 
 // The percentage of small shops' intervals that hold the truth, beside nodes of 100,000 at the
-// given paths. All are drawn around 0.2, at a true strength of 40.
+// given paths. The shops' paths start with `branch`. All are drawn around 0.2, at a true strength
+// of 40.
 fn percent_held<E: Evidence, F>(
   huge: [Str],
   shops: Int,
   size: Int,
   around: fn(edit Rng, F64, F64) -> F64,
   observe: fn(edit Rng, F64, Int) -> E fails F,
+  branch: Str = "Stores/",
 ) -> F64 {
   var rng = random.new(1), held = 0
   for _ in 0..1000 {
     var tree = Tree<E>.new()
     truths = List.filled_by(shops, _ => around(edit rng, 0.2, 40.0))
-    for at, truth in truths { tree.add(["Stores", "{at}"], observe(edit rng, truth, size)) }
+    for at, truth in truths {
+      tree.add(path_of("{branch}{at}"), observe(edit rng, truth, size))
+    }
+
     for name in huge {
       truth = around(edit rng, 0.2, 40.0)
       tree.add(path_of(name), observe(edit rng, truth, 100_000))
@@ -137,11 +113,16 @@ fn percent_held<E: Evidence, F>(
 
     estimates = tree.estimate()
     for at, truth in truths {
-      if holds(node_at(estimates, "Stores/{at}"), truth) { held += 1 }
+      if holds(node_at(estimates, "{branch}{at}"), truth) { held += 1 }
     }
   }
 
   F64(held) / F64(10 * shops)
+}
+
+test "beside a huge shop, small ones' intervals still hold their true rates" {
+  set_time_limit(120s)
+  expect percent_held(["web"], 20, 20, draw_beta, draw_hits, branch: "") >= 85.0
 }
 
 test "one huge node doesn't make intervals too narrow, as a sibling or in its own branch" {

@@ -121,6 +121,18 @@ pub fn world_of_averages(
   })
 }
 
+// Unlike `draw_hits`, this takes no longer for a huge node, whose errors are as good as normal.
+pub fn draw_rate(edit rng: Rng, rate: F64, trials: Int) -> Counts {
+  if trials < 1000 { return draw_hits(edit rng, rate, trials) }
+  hits = F64(trials) * rate + rng.normal() * (F64(trials) * rate * (1.0 - rate)).sqrt()
+  Counts(hits.round().to_int_clamped(0, trials), trials)
+}
+
+// A summary of values whose variance is 1.
+pub fn draw_average(edit rng: Rng, mean: F64, count: Int) -> Measurements {
+  Measurements.from_summary(count, draw_normal(edit rng, mean, F64(count)), 1.0)
+}
+
 pub fn draw_normal(edit rng: Rng, mean: F64, strength: F64) -> F64 {
   mean + rng.normal() / strength.sqrt()
 }
