@@ -3,7 +3,7 @@
 
 import steady { Estimates, Measurements, Tree }
 import ./helpers { node_at, shown }
-import ./samples { Name, averages_of }
+import ./samples { Name, averages_of, ratings_that_agree }
 
 fn expect_values(estimates: Estimates<Measurements>, level: Int, expected: [F64]) {
   nodes = estimates.all().filter(node => node.level() == level)
@@ -12,12 +12,7 @@ fn expect_values(estimates: Estimates<Measurements>, level: Int, expected: [F64]
 }
 
 test "a single rating is pulled toward the others, even if each product's ratings agree" {
-  var tree = Tree<Measurements>.new()
-  tree.add(["a"], Measurements([5.0]))
-  tree.add(["b"], Measurements([4.0, 4.0]))
-  tree.add(["c"], Measurements([3.0, 3.0, 3.0]))
-  tree.add(["d"], Measurements([1.0]))
-
+  tree = ratings_that_agree()
   estimates = tree.estimate()
   expect estimates.strengths == [1.0]
   expect_values(estimates, 0, [23.0 / 7.0])

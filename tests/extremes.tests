@@ -25,31 +25,8 @@ const strengths = [-0.0, 5e-324, 1e-300, 1.0, 1e18, 1e300, F64.max_value(), F64.
 type CountIndex = Int where 0 <= it < counts.size
 type ValueIndex = Int where 0 <= it < values.size
 
-test "strengths can be estimated from extreme counts" (leaves: [(CountIndex, CountIndex); 3]) {
-  var tree = Tree<Counts>.new()
-  tree.add(["0", "always"], Counts(0, 1))
-  for at, (a, b) in leaves {
-    tree.add(["{at % 2}", "{at}"], Counts(counts[min(a, b)], counts[max(a, b)]))
-  }
-
-  expect_rules(tree.estimate())
-}
-
-test "strengths can be estimated from extreme measurements" (
-  leaves: [(CountIndex, ValueIndex, ValueIndex); 3],
-) {
-  var tree = Tree<Measurements>.new()
-  tree.add(["0", "always"], Measurements([0.0]))
-  for at, (count, mean, deviation) in leaves {
-    summary = Measurements.from_summary(counts[count], values[mean], values[deviation].abs())
-    tree.add(["{at % 2}", "{at}"], summary)
-  }
-
-  expect_rules(tree.estimate())
-}
-
-// Besides these leaves, each has a node with no data under one that has some, and under one that
-// has none.
+// Besides these leaves, the tree has a node with no data under one that has some, and under one
+// that has none.
 fn extreme_tree<E: Evidence>(always: E, leaves: [E]) -> Tree<E> {
   var tree = Tree<E>.new()
   tree.add(["0", "always"], always)
@@ -59,6 +36,29 @@ fn extreme_tree<E: Evidence>(always: E, leaves: [E]) -> Tree<E> {
   tree
 }
 
+type ExtremeCounts = (CountIndex, CountIndex)
+type ExtremeSummary = (CountIndex, ValueIndex, ValueIndex)
+
+fn extreme_rates(always: Counts, leaves: [ExtremeCounts]) -> Tree<Counts> {
+  extreme_tree(always, leaves.map(((a, b)) => Counts(counts[min(a, b)], counts[max(a, b)])))
+}
+
+fn extreme_averages(leaves: [ExtremeSummary]) -> Tree<Measurements> {
+  summaries = leaves.map(((count, mean, deviation)) => {
+    Measurements.from_summary(counts[count], values[mean], values[deviation].abs())
+  })
+
+  extreme_tree(Measurements([0.0]), summaries)
+}
+
+test "strengths can be estimated from extreme counts" (leaves: [ExtremeCounts; 3]) {
+  expect_rules(extreme_rates(Counts(0, 1), leaves).estimate())
+}
+
+test "strengths can be estimated from extreme measurements" (leaves: [ExtremeSummary; 3]) {
+  expect_rules(extreme_averages(leaves).estimate())
+}
+
 type StrengthIndex = Int where 0 <= it < strengths.size
 
 fn extreme_pull(index: StrengthIndex?) -> Pull {
@@ -66,11 +66,10 @@ fn extreme_pull(index: StrengthIndex?) -> Pull {
 }
 
 test "a rate's interval keeps the rules at extreme counts and strengths" (
-  leaves: [(CountIndex, CountIndex); 3],
+  leaves: [ExtremeCounts; 3],
   pulls: [StrengthIndex?; 2],
 ) {
-  evidence = leaves.map(((a, b)) => Counts(counts[min(a, b)], counts[max(a, b)]))
-  estimates = extreme_tree(Counts(each(0, 1), 1), evidence).estimate(pulls.map(extreme_pull))
+  estimates = extreme_rates(Counts(each(0, 1), 1), leaves).estimate(pulls.map(extreme_pull))
   expect_rules(estimates)
   confidence = each(0.5, 0.9999)
   for node in estimates.all() {
@@ -79,15 +78,8 @@ test "a rate's interval keeps the rules at extreme counts and strengths" (
   }
 }
 
-test "so does an average's" (
-  leaves: [(CountIndex, ValueIndex, ValueIndex); 3],
-  pulls: [StrengthIndex?; 2],
-) {
-  evidence = leaves.map(((count, mean, deviation)) => {
-    Measurements.from_summary(counts[count], values[mean], values[deviation].abs())
-  })
-
-  expect_rules(extreme_tree(Measurements([0.0]), evidence).estimate(pulls.map(extreme_pull)))
+test "so does an average's" (leaves: [ExtremeSummary; 3], pulls: [StrengthIndex?; 2]) {
+  expect_rules(extreme_averages(leaves).estimate(pulls.map(extreme_pull)))
 }
 
 test "a huge node doesn't stop its small siblings from differing" {
