@@ -11,7 +11,7 @@ fn plain_log_likelihood(hits: Int, misses: Int, prior: Outcomes) -> F64 {
   total
 }
 
-test "it agrees with drawing from an urn, for any size of prior" {
+test "the likelihood agrees with drawing from an urn, for any size of prior" {
   sizes = [1e-30, 0.01, 1.0, 15.9, 16.0, 300.0, 1e21]
   for prior_hits in sizes {
     for prior_misses in sizes {
@@ -26,7 +26,7 @@ test "it agrees with drawing from an urn, for any size of prior" {
 }
 
 // With the same rate in both, the answer tends to half the log of the prior's part of the whole.
-test "it stays precise for the largest counts" {
+test "the likelihood stays precise for the largest counts" {
   seen = Outcomes { hits: 3e18, misses: 6e18 }
   prior = Outcomes { hits: 1e18, misses: 2e18 }
   expect Beta(prior).log_likelihood(seen).is_near(0.5 * 0.25.ln(), 1e-9)

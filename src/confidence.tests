@@ -22,7 +22,7 @@ test "the quantile is right to within 1e-9, over the whole range" {
   for step in 50_000..=99_990 { expect_within_a_billionth(F64(step) / 100_000.0) }
 }
 
-test "and at any confidence in between" (confidence: Confidence) {
+test "the quantile is right to within 1e-9, at any generated confidence" (confidence: Confidence) {
   expect_within_a_billionth(confidence)
 }
 

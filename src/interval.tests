@@ -9,7 +9,7 @@ test "a worth that's next to nothing gives a rate the whole range" {
   expect interval == Interval { low: 0.0, high: 1.0 }
 }
 
-test "and its high end is then exactly 1, however the rest of the rate rounds" {
+test "at next to no worth, a rate's high end is exactly 1, however the rest of it rounds" {
   var rng = random.new(1)
   for _ in 0..100_000 {
     rate = rng.float() / F64(rng.between(1, 1 << rng.between(1, 60)))

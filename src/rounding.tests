@@ -10,17 +10,17 @@ test "a half goes to the even digit" {
   expect round_shares([0.375, 0.625], 2) == [0.38, 0.62]
 }
 
-test "if they fall short, the ancestors' shares that lost the most go up" {
+test "if the nearest values fall short of one, the ancestors' shares that lost the most go up" {
   expect round_shares([0.334, 0.332, 0.331, 0.003], 2) == [0.33, 0.33, 0.33, 0.01]
   expect round_shares([0.14, 0.23, 0.145, 0.24, 0.245], 1) == [0.1, 0.2, 0.2, 0.2, 0.3]
 }
 
-test "if they go over, the ancestors' shares that gained the most go down" {
+test "if the nearest values go over one, the ancestors' shares that gained the most go down" {
   expect round_shares([0.336, 0.338, 0.326], 2) == [0.34, 0.34, 0.32]
   expect round_shares([0.16, 0.27, 0.155, 0.26, 0.155], 1) == [0.2, 0.3, 0.1, 0.3, 0.1]
 }
 
-test "of two that are equally near, the nearer ancestor's goes the other way" {
+test "of two shares that are equally near to rounding the other way, the nearer ancestor's does" {
   expect round_shares([0.334, 0.333, 0.333], 2) == [0.33, 0.34, 0.33]
   expect round_shares([0.25, 0.375, 0.375], 2) == [0.25, 0.37, 0.38]
 }

@@ -23,7 +23,7 @@ test "a single rating is pulled toward the others, even if each product's rating
   expect_values(tree.estimate([:fixed(0.0)]), 1, [5.0, 4.0, 3.0, 1.0])
 }
 
-test "the rule holds for regions too, and an infinite strength stays infinite" {
+test "regions whose values agree get a strength of 1, and an infinite strength stays infinite" {
   var tree = Tree<Measurements>.new()
   tree.add(["North", "a"], Measurements([5.0]))
   tree.add(["North", "b"], Measurements([5.0, 5.0]))
@@ -67,7 +67,7 @@ test "one rating that differs slightly takes away the pull, but leaves a wide in
   expect shown(single.interval(), 3) == "2.544 to 7.456"
 }
 
-test "one node with values that differ is enough to keep it, even if it's an only child" {
+test "one node with values that differ keeps a weak strength, even if it's an only child" {
   var tree = Tree<Measurements>.new()
   tree.add(["North", "a"], Measurements([5.0]))
   tree.add(["North", "b"], Measurements([1.0; 4]))
@@ -130,7 +130,7 @@ fn do_departments_agree(products: [Product]) -> Bool {
   rated.all(a => rated.all(b => a.department != b.department or a.stars == b.stars))
 }
 
-test "where ratings agree, no single one has more than half of its node's estimate" (
+test "where ratings agree, a node with a single one has an own share of at most a half" (
   products: List<Product>,
 ) {
   for node in catalog(products, each(1.0, 0.1, -1e90)).estimate().all() {

@@ -27,7 +27,7 @@ test "a lower confidence is less cautious" {
   expect names(estimates.ranked_cautiously(1, :lowest_first, 0.5)) == ["a", "clean", "b", "five"]
 }
 
-test "the least count can be changed" {
+test "a cautious ranking's least count can be changed" {
   estimates = shops_large_and_small().estimate([:fixed(10.0)])
   expect names(estimates.ranked_cautiously(1, :highest_first, least_count: 4))
     == ["four", "b", "five", "a", "clean"]
@@ -40,11 +40,11 @@ test "of shops with the same interval, the one with more data comes first" {
   expect names(estimates.ranked_cautiously(2, :lowest_first)) == ["x", "y", "z"]
 }
 
-test "ends of 0 tie too, and then the one that was added first comes first" {
+test "shops whose low ends are 0 tie, and go by their data and then by when they were added" {
   estimates = rates_of([("b", 0, 7), ("a", 0, 7), ("c", 0, 49)]).estimate([:fixed(0.0)])
   expect names(estimates.ranked_cautiously(1, :highest_first)) == ["c", "b", "a"]
 }
 
-test "so do intervals with no ends" {
+test "shops whose intervals have no ends tie, so the one with more data comes first" {
   expect names(ratings_all_of_four().estimate().ranked_cautiously(1, each(Order.all))) == ["b", "a"]
 }

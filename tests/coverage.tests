@@ -55,7 +55,7 @@ test "intervals for rates hold the truth as often as README.md says" {
   expect for_rates(1, 3, 3.0) == "70% 84% 92% 95% 0.7601"
 }
 
-test "so do those for rare rates" {
+test "intervals for rare rates hold the truth as often as README.md says" {
   set_time_limit(120s)
   expect for_rates(200, 6, 2000.0, center: 0.002) == "93% 93% 94% 91% 0.0033"
   expect for_rates(200, 6, 200.0, center: 0.002) == "66% 69% 74% 83% 0.0340"

@@ -65,7 +65,7 @@ test "a node with under two values has the deviation of its nearest ancestor wit
   expect deviation(node).to_fixed(3) == used and shown(node.interval(), 3) == ends
 }
 
-test "where no two values differ, a node's own deviation of 0 gives no interval ends" {
+test "where no two values differ, a node's standard deviation of 0 gives no interval ends" {
   tree = averages_of([("a", [3.0, 3.0]), ("b", [3.0]), ("new", [])])
   for node in tree.estimate([:fixed(2.0)]).all() { expect node.interval() == endless }
 }
@@ -80,19 +80,19 @@ test "averages have the same deviations, whether they came as values or as a sum
     == ["27.8676 to 38.1324", "29.8609 to 34.7105", "34.2795 to 40.7205", "19.6140 to 37.7194"]
 }
 
-test "the whole tree's comes from the leaves that have data, at any level" {
+test "the least deviation comes from the leaves that have data, at any level" {
   tree = averages_of([("a/x", [1.0, 3.0]), ("a/y", [50.0]), ("a/z", []), ("b", [0.0, 4.0, 8.0])])
   expect deviation(node_at(tree.estimate(), "a/x"))
     .is_near(((2.0 + 2.0 * 16.0) / 3.0).sqrt(), 1e-12)
 }
 
-test "the root may be the only leaf" {
+test "a root that's the only leaf has its standard deviation as its deviation" {
   var tree = averages_of([])
   tree.add([], Measurements([2.0, 4.0, 6.0]))
   expect deviation(tree.estimate().root()).is_near(2.0, 1e-12)
 }
 
-test "if no leaf has values that differ, it's that of all the values" {
+test "if no leaf has values that differ, the least deviation is that of all the values" {
   estimates = ratings_that_agree().estimate()
   expect deviation(estimates.root()).to_fixed(6) == "1.253566"
   expect shown(node_at(estimates, "a").interval(), 4) == "2.3330 to 5.9527"

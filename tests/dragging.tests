@@ -7,7 +7,7 @@ import ./helpers { holds, node_at, observed, path_of }
 import ./samples { rates_of, summaries_of }
 import ./simulated { draw_average, draw_beta, draw_hits, draw_normal, draw_rate }
 
-test "a hundred small shops stay near their own rate" {
+test "beside a huge sibling, a hundred small shops stay near their own rate" {
   var tree = rates_of([("web", 30_000, 100_000), ("bad", 100, 1000), ("five", 0, 5)])
   for shop in 0..100 { tree.add(["{shop}"], Counts(1, 20)) }
 
@@ -29,7 +29,7 @@ test "a shop with no returns may still rank above a worse one, unless web has it
   expect tree.estimate().ranked(level, :highest_first)[1].name() == first
 }
 
-test "small shops stay near their own average" {
+test "beside a huge sibling, a hundred small shops stay near their own average" {
   var tree = summaries_of([("web", 100_000, 40.0, 5.0)])
   for shop in 0..100 {
     tree.add(["{shop}"], Measurements.from_summary(5, 30.0, 5.0))

@@ -78,7 +78,10 @@ test "a rate's interval keeps the rules at extreme counts and strengths" (
   }
 }
 
-test "so does an average's" (leaves: [ExtremeSummary; 3], pulls: [StrengthIndex?; 2]) {
+test "an average's interval keeps the rules at extreme counts, values and strengths" (
+  leaves: [ExtremeSummary; 3],
+  pulls: [StrengthIndex?; 2],
+) {
   expect_rules(extreme_averages(leaves).estimate(pulls.map(extreme_pull)))
 }
 

@@ -233,6 +233,9 @@ test "a tree of averages agrees with the model" (rows: List<ValuesRow>, choices:
 }
 
 // The proof of the formula says little about values that are this large or this small.
-test "so does a tree of huge or tiny averages" (rows: List<ValuesRow>, choices: [Choice; 3]) {
+test "a tree of huge or tiny averages agrees with the model" (
+  rows: List<ValuesRow>,
+  choices: [Choice; 3],
+) {
   averages(rows, 2.0.powi(each(310, -400))).expect_agreement(choices)
 }

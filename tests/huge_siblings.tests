@@ -39,13 +39,13 @@ test "a second huge sibling that agrees pulls a shop only a little harder" {
   expect node_at(estimates, "shop").value().to_fixed(4) == rate
 }
 
-test "and one with a low rate stays low" {
+test "a shop with a low rate stays low beside huge siblings" {
   estimates = beside(siblings[each(0..siblings.size)], 0, 200)
   shop = node_at(estimates, "shop")
   expect shop.value() < 0.02 and shop.verdict(0.04) == :below
 }
 
-test "so does a shop's average" {
+test "a shop with a high average stays high beside a huge sibling" {
   size = each(1000, 1_000_000, 1_000_000_000)
   estimates = summaries_of([("web", size, 30.0, 5.0), ("shop", 25, 35.0, 5.0)]).estimate()
   shop = node_at(estimates, "shop")
@@ -53,7 +53,7 @@ test "so does a shop's average" {
   expect_first(estimates, "shop")
 }
 
-test "and a small region's rate" {
+test "a small region with a high rate stays high beside a huge one" {
   var tree = rates_of([("Online/a", 25_000, 500_000), ("Online/b", 25_000, 500_000)])
   for at, hits in [4, 4, 4, 4, 3] { tree.add(["Stores", "{at}"], Counts(hits, 20)) }
 
@@ -116,7 +116,7 @@ test "rates that are 3 standard errors apart stay apart, however much data the l
   }
 }
 
-test "so do averages" {
+test "averages that are 3 standard errors apart stay apart, however much data the larger gets" {
   var rng = random.new(1)
   for _ in 0..300 {
     size = rng.between(5, 1 << rng.between(3, 14))
@@ -140,6 +140,6 @@ test "one small shop may still be pulled in by many large siblings that agree" {
   expect node_at(beside([1_000_000; 2], 13, 100), "shop").verdict(0.06) == :below
 }
 
-test "but not by one, even if it's tiny" {
+test "a tiny shop that plainly differs isn't pulled in by just one large sibling" {
   expect node_at(beside([each(1000, 1 << 62)], 4, 4), "shop").value() > 0.5
 }

@@ -23,7 +23,7 @@ test "a confidence is from 0.5 to 0.9999, and any other is refused" {
   expect Confidence.of(each(0.49, 1.0, 95.0, F64.nan())) is none
 }
 
-test "with a pull, it goes by the estimate and its worth" {
+test "with a pull, a rate's interval goes by the estimate and its worth" {
   estimates = shops_large_and_small().estimate([:fixed(10.0)])
   expect estimates.root().children().map(shop => shown(shop.interval())) == [
     "0.038374 to 0.065477",
@@ -51,12 +51,12 @@ test "at a supplied strength of infinity, a node has exactly its parent's interv
   for node in alike.all() { expect shown(node.interval()) == "0.036169 to 0.068743" }
 }
 
-test "at an estimated one, it doesn't" {
+test "at an estimated strength of infinity, an empty node's interval goes by the cap" {
   estimates = shops_with_one_rate().estimate()
   expect shown(node_at(estimates, "new").interval()) == "0.022052 to 0.109406"
 }
 
-test "nor has that of an average that's worth nothing" {
+test "the interval of an average that's worth nothing has no ends" {
   estimates = averages_of([("a", [1.0, 2.0]), ("new", [])]).estimate([:fixed(0.0)])
   expect node_at(estimates, "new").interval() == endless
 }

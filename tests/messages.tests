@@ -6,7 +6,7 @@ test "a refused path is named, even if it's the root" {
     == `"North/Leeds" has data of its own, so it can't have children`
 }
 
-test "other refusals say what was wrong" {
+test "the refusal of a list of pulls or of a measurement says what was wrong" {
   expect "{EstimateError.wrong_number_of_pulls(1, 2)}"
     == "the tree needs a pull for each level below its root, which is 2 and not 1"
   expect "{InvalidMeasurements.value(F64.nan())}"

@@ -51,7 +51,7 @@ test "a shop with two sales and one return isn't the worst in the country" {
   expect names(tree.estimate().ranked(1, :highest_first, least_count: 0))[0] == "shop 2"
 }
 
-test "nor is it when it's the only shop in its region" {
+test "a shop with two sales and one return isn't the worst, even if it's alone in its region" {
   var tree = Tree<Counts>.new()
   for shop in 0..12 {
     tree.add(["{shop % 3}", "shop {shop}"], Counts(30 + 5 * shop, 1000))

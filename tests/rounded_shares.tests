@@ -19,7 +19,7 @@ test "shares are rounded to the places that are asked for" {
   expect estimates.root().shares(each(0..=15)).map(share => share.fraction) == [1]
 }
 
-test "they're rounded at every level" {
+test "shares are rounded at every level" {
   estimates = shops_in_two_regions().estimate([:fixed(100.0), :fixed(50.0)])
   expect fractions(estimates, "North/x", 2) == [0.89, 0.09, 0.02]
   expect fractions(estimates, "North/new", 2) == [0, 0.83, 0.17]
@@ -27,7 +27,7 @@ test "they're rounded at every level" {
   expect fractions(estimates, "South/z", 3) == [0.909, 0.076, 0.015]
 }
 
-test "and at strengths of 0 and infinity" {
+test "shares are rounded at strengths of 0 and infinity" {
   tree = shops_in_two_regions()
   expect fractions(tree.estimate([:fixed(100.0), :fixed(0.0)]), "North/x", 2) == [1, 0, 0]
   expect fractions(tree.estimate([:fixed(100.0), :fixed(F64.infinity())]), "North/x", 2)
@@ -57,7 +57,7 @@ test "15 places are the same as none given" {
   for node in estimates.all() { expect listed(node.shares(15)) == listed(node.shares()) }
 }
 
-test "any other number of places is refused" {
+test "a number of places outside 0 to 15 is refused" {
   sim.allow_panics(1)
   estimates = shops_in_two_regions().estimate([:fixed(100.0), :fixed(50.0)])
   places: Int = each(-1, 16)

@@ -25,7 +25,7 @@ test "a lone tiny shop counts at each of its levels, so it takes a stronger pull
   expect worst(estimates, depth) == expected
 }
 
-test "it's the worst just when its reach takes it past every other shop" {
+test "a tiny shop is the worst just when its reach takes it past every other shop" {
   strengths = [0.0, 2.0, 20.0, 50.0, 150.0, 1000.0, F64.infinity()]
   depth = each(1..=4)
   tree = with_lone_shop(depth, each(50, 60, 90, 200, 400))

@@ -46,7 +46,7 @@ test "the regions' strength matches how much their true averages differ" {
   expect median(ratios).is_near(1.0, 0.1)
 }
 
-test "that weaker pull is better for the regions' rates, and a little worse for the shops'" {
+test "the regions' estimated strength suits their rates better, and the shops' a little worse" {
   set_time_limit(120s)
   (strengths, cost_to_shops) = each(([200.0, 40.0], 1.08), ([alike, 40.0], 1.3))
   var shop_ratios = List<F64>()

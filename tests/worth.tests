@@ -45,7 +45,7 @@ test "an estimated strength of infinity is capped, but only in the worths" {
   expect estimates.all().map(node => node.worth()) == at_the_cap.all().map(node => node.worth())
 }
 
-test "so is a finite one" {
+test "a finite estimated strength is capped in the worths" {
   estimates = ratings_that_agree().estimate()
   expect estimates.strengths == [1.0]
   expect worth(estimates, "a") == "1.843" and worth(estimates, "c") == "3.839"
