@@ -10,8 +10,8 @@
    shares sum to one, and the node's own never does.
 5. At one level, less data never means a weaker pull. So a node never gets further out than a
    sibling with at least as much data and an observed value that's at least as far out on the same
-   side. A shop that's ranked by its estimate is the worst just when its reach, as README.md defines
-   it, takes it past every other ranked shop, or level with the worst and it wins the tie.
+   side. A shop that's ranked by its estimate is the worst just when its reach, as DETAILS.md
+   defines it, takes it past every other ranked shop, or level with the worst and it wins the tie.
 6. Data that's refused leaves the tree as it was.
 7. A node with fewer observations than the least count, which is 5 unless the caller gives another,
    is in no ranking, cautious or not, and is never called above or below a target. It's listed once
@@ -22,10 +22,10 @@
    half. The measurement still counts in its ancestors' data too.
 9. Every interval contains its estimate and has no NaN, and a rate's stays within 0 to 1, whatever
    the counts and strengths.
-10. No average's interval is narrower than the whole tree's deviation would make it, or than the
-    standard deviation of its own values would.
+10. No average's interval is narrower than the whole tree's least deviation would make it, or than
+    the standard deviation of its own values would.
 11. With estimated strengths, two siblings that plainly differ keep their order, however much more
-    data the larger gets at the same value. README.md gives two limits where they have other
+    data the larger gets at the same value. DETAILS.md gives two limits where they have other
     siblings.
 12. A program that imports the package can be released, whichever of README.md's calls it uses.
 

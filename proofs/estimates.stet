@@ -19,7 +19,7 @@ pub proof fn empty_nodes_inherit<E: Evidence>(node: Estimate<E>) {
   }
 }
 
-// An estimate is what README.md's formula gives, to within rounding.
+// An estimate is what DETAILS.md's formula gives, to within rounding.
 pub proof fn estimates_follow_the_formula<E: Evidence>(node: Estimate<E>) {
   claim if node.parent() is some(parent) and node.observed() is some(observed) {
     weight = own_weight(node.evidence().count(), node.strength())

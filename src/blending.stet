@@ -49,7 +49,7 @@ pub fn part_of(whole: Fraction, weight: Weight) -> Fraction {
   Fraction.units(part)
 }
 
-// README.md's formula, to within rounding. These are written apart from the code, and are never
+// DETAILS.md's formula, to within rounding. These are written apart from the code, and are never
 // compiled.
 
 // The prover only follows rounding in numbers that are well under 1e60.

@@ -99,7 +99,7 @@ fn pulled_toward<E: Evidence>(parent: Value, evidence: E, strength: Strength) ->
 
 // The claims above are written in terms of these definitions, which are never compiled.
 
-// `own_weight` has a claim of its own, which ties it to README.md's formula.
+// `own_weight` has a claim of its own, which ties it to DETAILS.md's formula.
 spec fn is_blended<E: Evidence>(
   value: Value,
   evidence: E,

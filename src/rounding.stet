@@ -107,7 +107,7 @@ fn largest_first(overshoots: [Fraction]) -> List<Int> {
   positions
 }
 
-// README.md's rules, written apart from the code. These are never compiled.
+// DETAILS.md's rules, written apart from the code. These are never compiled.
 
 // One in the last place, in a Fraction's units.
 pub spec fn last_place(places: Int) -> Int { pow10(15 - places) }

@@ -24,6 +24,11 @@ every_call=$package/test/every_call.stet
 sed 's|^import steady|import stats/steady|' "$every_call" > src/main.stet
 expect_release "$(cd "$package" && stet run "$every_call")"
 
+# README.md's example is its one block of Stet, and the indented lines after it are what it prints.
+readme=$package/README.md
+sed -n '/^```stet$/,/^```$/p' "$readme" | grep -v '^```' > src/main.stet
+expect_release "$(sed -n '/^That prints:$/,/^[^ ]/s/^    //p' "$readme")"
+
 # What an importer has to prove depends on its calls, so a small program is tried too.
 for evidence in 'Counts(228, 4100)' 'Measurements([28.0, 30.0])'; do
   kind=${evidence%%(*}

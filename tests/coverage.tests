@@ -11,7 +11,7 @@ fn Tally.add<E: Evidence>(edit self, node: Estimate<E>, truth: F64) {
   @all += 1
 }
 
-// Returns the end of a row of README.md's table, from enough chains to have 24,000 shops.
+// Returns the end of a row of DETAILS.md's table, from enough chains to have 24,000 shops.
 fn coverage<E: Evidence, F>(chain: Chain, draw: fn(Int) -> World<E> fails F) -> Text {
   var small = Tally {}, middling = Tally {}, large = Tally {}, regions = Tally {}
   var error = 0.0, raw_error = 0.0
@@ -45,7 +45,7 @@ fn for_averages(regions: Int, shops_in_each: Int, strength: F64) -> Text {
   coverage(chain, seed => world_of_averages(seed, [5.0 * strength, strength], chain))
 }
 
-test "intervals for rates hold the truth as often as README.md says" {
+test "intervals for rates hold the truth as often as DETAILS.md says" {
   set_time_limit(120s)
   expect for_rates(4, 300, 40.0) == "93% 94% 95% 94% 0.0759"
   expect for_rates(200, 6, 40.0) == "90% 93% 95% 95% 0.1005"
@@ -55,7 +55,7 @@ test "intervals for rates hold the truth as often as README.md says" {
   expect for_rates(1, 3, 3.0) == "70% 84% 92% 95% 0.7601"
 }
 
-test "intervals for rare rates hold the truth as often as README.md says" {
+test "intervals for rare rates hold the truth as often as DETAILS.md says" {
   set_time_limit(120s)
   expect for_rates(200, 6, 2000.0, center: 0.002) == "93% 93% 94% 91% 0.0033"
   expect for_rates(200, 6, 200.0, center: 0.002) == "66% 69% 74% 83% 0.0340"
@@ -77,7 +77,7 @@ test "where rare rates differ widely, nearly every miss is a low end that's too 
   expect too_high > 1500 and too_low < 30
 }
 
-test "intervals for averages hold the truth as often as README.md says" {
+test "intervals for averages hold the truth as often as DETAILS.md says" {
   set_time_limit(120s)
   expect for_averages(4, 300, 40.0) == "96% 95% 95% 95% 0.0728"
   expect for_averages(200, 6, 40.0) == "93% 94% 95% 95% 0.0969"

@@ -133,7 +133,7 @@ test "one huge node doesn't make intervals too narrow, as a sibling or in its ow
   expect percent_held([web], shops, size, draw_normal, draw_average) >= 85.0
 }
 
-test "beside one or two huge siblings, intervals hold the truth as often as README.md says" {
+test "beside one or two huge siblings, intervals hold the truth as often as DETAILS.md says" {
   (count, expected) = each((1, "91"), (2, "77"))
   held = percent_held(["Stores/web", "Stores/mail"][..count], 20, 20, draw_beta, draw_rate)
   expect held.to_fixed(0) == expected

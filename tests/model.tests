@@ -1,5 +1,5 @@
-// A slow, plain version of the package, written from README.md and NOTES.md. It has no tree, only a
-// list of rows, and it shares no code with the package.
+// A slow, plain version of the package, written from README.md, DETAILS.md and NOTES.md. It has no
+// tree, only a list of rows, and it shares no code with the package.
 
 // Some observations at a leaf, and their sum. For a rate, that's the number of hits. Only averages
 // need the sum of their squares.

@@ -32,7 +32,7 @@ test "the strength behind some averages is recovered, and the estimates beat the
     < squared_error(tree.estimate([:fixed(0.0); 2]), 2, truths)
 }
 
-// One draw says little, so these are the rows of README.md's table, each on 100 draws. The ranges
+// One draw says little, so these are the rows of DETAILS.md's table, each on 100 draws. The ranges
 // were chosen from 1,000 other draws.
 fn expect_spread<F>(typical: F64, low: F64, high: F64, ratio_for_seed: fn(Int) -> F64 fails F) {
   ratios = List.filled_by(100, ratio_for_seed)
@@ -40,7 +40,7 @@ fn expect_spread<F>(typical: F64, low: F64, high: F64, ratio_for_seed: fn(Int) -
   expect ratios.count(ratio => low <= ratio <= high) >= 90
 }
 
-test "over many draws of rates, estimated strengths spread as README.md says" {
+test "over many draws of rates, estimated strengths spread as DETAILS.md says" {
   set_time_limit(120s)
   (regions, shops_in_each, strength, typical, low, high) = each(
     (4, 300, 3.0, 1.0, 0.85, 1.15),
@@ -54,7 +54,7 @@ test "over many draws of rates, estimated strengths spread as README.md says" {
   })
 }
 
-test "over many draws of averages, estimated strengths spread as README.md says" {
+test "over many draws of averages, estimated strengths spread as DETAILS.md says" {
   set_time_limit(120s)
   (regions, shops_in_each, strength, low, high) = each(
     (4, 300, 0.5, 0.85, 1.15),

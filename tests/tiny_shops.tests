@@ -1,5 +1,5 @@
 // Just when a shop with two sales and one return is ranked the worst, if the least count lets it be
-// ranked at all, as README.md describes it.
+// ranked at all, as DETAILS.md describes it.
 
 import steady { Counts, Estimates, Tree }
 

@@ -1,5 +1,5 @@
-// The estimated strength of a level that's above the leaves, as README.md describes it. Each figure
-// is the median of 21 draws.
+// The estimated strength of a level that's above the leaves, as DETAILS.md describes it. Each
+// figure is the median of 21 draws.
 
 import math
 import steady { Evidence }
